@@ -1,0 +1,19 @@
+# Notes
+
+## Open questions about the spec
+- **Is the step from zero up to the first join a gap?** We say no. A gap lies between two joins, so
+  the largest gap never puts every item in a group of its own. If all the joins are at one height,
+  there's no gap, and that cut gives one group.
+- **What is a Ward join's height?** Programs differ. We take plain distances, not squared ones, and
+  give heights in the same units, so two single items join at the distance between them.
+- **How alike is "as alike as possible"?** We take it to mean that no other choice of flips has a
+  smaller sum of distances between neighboring leaves.
+
+## Rules that must always hold
+1. Every item is exactly one leaf.
+2. No join is lower than the joins beneath it.
+3. A finer cut only splits the groups of a coarser one.
+4. Flipping branches never changes which items belong together.
+5. Each join is of the two closest groups, and its height is the distance between them.
+6. A cut gives what was asked for: that many groups, or the groups as they are at that height.
+7. Once the leaves are ordered, no flips could bring neighbors closer in total.
