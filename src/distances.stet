@@ -11,22 +11,26 @@ BadDistance is Shown {
   }
 }
 
-// Half of a symmetric table. Row i has the distances from i to each position before it.
+// Half of a symmetric table. Row i has the distances from i to each position after it.
 pub type Distances { rows: List<List<F64>> }
 
 // Calls `distance` once for each pair, with the earlier item first.
 pub fn measure<T: Any, E>(items: [T], distance: fn(T, T) -> F64 fails E) -> Distances
     fails E | BadDistance {
   var rows = List<List<F64>>()
-  for second in 0..items.size {
-    rows.push(List.filled_by(second, first => {
+  for first in 0..items.size {
+    var row = List<F64>()
+    row.reserve_exact(items.size - first - 1)  // Growing by steps would take half as much again.
+    for second in first + 1..items.size {
       found = distance(items[first], items[second])
       if not (found >= 0.0 and found.is_finite()) {
         fail BadDistance { first, second, distance: found }
       }
 
-      found.abs()  // This turns -0 into 0.
-    }))
+      row.push(found.abs())  // This turns -0 into 0.
+    }
+
+    rows.push(row)
   }
 
   Distances { rows }
@@ -35,8 +39,10 @@ pub fn measure<T: Any, E>(items: [T], distance: fn(T, T) -> F64 fails E) -> Dist
 // The number of items.
 pub fn Distances.size(self) -> Size { @rows.size }
 
-pub inline fn Distances.between(self, a: Size, b: Size) -> F64 { @rows[max(a, b)][min(a, b)] }
+pub inline fn Distances.between(self, a: Size, b: Size) -> F64 {
+  @rows[min(a, b)][max(a, b) - min(a, b) - 1]
+}
 
 pub inline fn Distances.set(edit self, a: Size, b: Size, distance: F64) {
-  @rows[max(a, b)][min(a, b)] = distance
+  @rows[min(a, b)][max(a, b) - min(a, b) - 1] = distance
 }
