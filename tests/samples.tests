@@ -1,0 +1,40 @@
+// Inputs that several test files share.
+
+import mergetrees { Linkage, Tree }
+import random
+
+pub fn apart(a: F64, b: F64) -> F64 { (a - b).abs() }
+
+pub fn on_line(points: [F64], linkage: Linkage = :complete) -> Tree {
+  mergetrees.build(points, linkage, apart)
+}
+
+pub data Point { x: F64, y: F64 }
+
+pub fn euclidean(a: Point, b: Point) -> F64 { (a.x - b.x).hypot(a.y - b.y) }
+
+// Points on a grid. A narrow grid gives many ties and repeats.
+pub fn grid_points(seed: Int, count: Size, width: Size) -> List<Point> {
+  var rng = random.new(seed)
+  List.filled_by(count, _ => Point { x: F64(rng.below(width)), y: F64(rng.below(width)) })
+}
+
+// A symmetric table of whole numbers below `limit`, which needn't obey the triangle inequality.
+pub fn arbitrary_table(seed: Int, count: Size, limit: Size) -> List<List<F64>> {
+  var rng = random.new(seed), table = List.filled(count, List.filled(count, 0.0))
+  for a in 0..count {
+    for b in 0..a {
+      distance = F64(rng.below(limit))
+      table[a][b] = distance
+      table[b][a] = distance
+    }
+  }
+
+  table
+}
+
+pub fn positions(count: Size) -> List<Size> { List<Size>.filled_by(count, at => at) }
+
+pub fn from_table(table: [List<F64>], linkage: Linkage) -> Tree {
+  mergetrees.build(positions(table.size), linkage, (a, b) => table[a][b])
+}
