@@ -5,6 +5,8 @@
 
 pub module
 
+part cuts
+
 import ./src/chain { Merge }
 import ./src/distances
 import ./src/linkage as linkages

@@ -1,7 +1,7 @@
 import mergetrees { BadDistance, Join, Linkage, Overflow, Tree }
-import ./samples { Point, arbitrary_table, euclidean, from_table, grid_points, on_line, positions }
-
-type Count = Int where 0 <= it <= 16
+import ./samples {
+  Count, Point, arbitrary_table, euclidean, from_table, grid_points, on_line, positions,
+}
 
 test "a tree records each join's branches, height and size" {
   tree = on_line([10.0, 0.0, 11.0, 3.0, 30.0])

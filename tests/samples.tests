@@ -38,3 +38,10 @@ pub fn positions(count: Size) -> List<Size> { List<Size>.filled_by(count, at => 
 pub fn from_table(table: [List<F64>], linkage: Linkage) -> Tree {
   mergetrees.build(positions(table.size), linkage, (a, b) => table[a][b])
 }
+
+pub type Count = Int where 0 <= it <= 16
+
+// A tree of up to 16 items. Half of the seeds give one with many joins at equal heights.
+pub fn any_tree(seed: Int, count: Count, linkage: Linkage) -> Tree {
+  from_table(arbitrary_table(seed, count, if seed % 2 == 0 { 4 } else { 1000 }), linkage)
+}
