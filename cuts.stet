@@ -43,6 +43,31 @@ pub fn Tree.cut_into(self, count: Int) -> Groups fails BadCut {
   @groups_after(@size - count)
 }
 
+// The heights of two successive joins, and the number of groups that a cut between them gives.
+pub data Gap { below: F64, above: F64, group_count: Size }
+
+// Returns the widest gap between successive joins, or none if no two joins differ in height. Of
+// gaps that are equally wide, it returns the highest, which gives the fewest groups.
+pub fn Tree.largest_gap(self) -> Gap? {
+  var largest: Gap? = none, widest = 0.0
+  for at in reverse 1..@joins.size {
+    below = @joins[at - 1].height
+    above = @joins[at].height
+    if above - below > widest {
+      widest = above - below
+      largest = Gap { below, above, group_count: @size - at }
+    }
+  }
+
+  largest
+}
+
+// Returns the groups as they are in the largest gap. If there's no gap, nothing sets any items
+// apart, so they're all one group.
+pub fn Tree.cut_at_largest_gap(self) -> Groups {
+  @groups_after(if @largest_gap() is some(gap) { @size - gap.group_count } else { @joins.size })
+}
+
 // Returns the groups that the first `made` joins make.
 fn Tree.groups_after(self, made: Size) -> Groups {
   // For each node's slot, the slot of the highest node above it that has been made.
