@@ -96,3 +96,11 @@ pub fn Tree.leaves_under(self, branch: Node) -> List<Size> {
 
   leaves
 }
+
+// Swaps the two branches of the join at this position in `joins`. Each keeps its own order.
+pub fn Tree.flip(edit self, at: Size) {
+  require at < @joins.size
+
+  join = @joins[at]
+  @joins[at] = Join { ..join, left: join.right, right: join.left }
+}
