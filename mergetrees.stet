@@ -10,6 +10,7 @@ part cuts
 import ./src/chain { Merge }
 import ./src/distances
 import ./src/linkage as linkages
+import ./src/ordering
 
 pub type Linkage = linkages.Linkage
 pub type BadDistance = distances.BadDistance
@@ -74,6 +75,9 @@ pub fn Tree.height(self, node: Node) -> F64 {
   }
 }
 
+// Returns the number of items in a branch.
+pub fn Tree.leaf_count(self, branch: Node) -> Size { size_of(@joins, branch) }
+
 // Returns every item's position, from the leftmost leaf to the rightmost.
 pub fn Tree.leaves(self) -> List<Size> {
   root = @root() else return []
@@ -103,4 +107,19 @@ pub fn Tree.flip(edit self, at: Size) {
 
   join = @joins[at]
   @joins[at] = Join { ..join, left: join.right, right: join.left }
+}
+
+// Flips branches so that the distances between neighboring leaves add up to as little as they can.
+//
+// `items` are those that the tree was built from, in the same order. `distance` is called as it is
+// by `build`, and needn't be the same function. For n items, this takes up to O(n³) time and about
+// 14n² bytes. If it fails, the tree is as it was.
+pub fn Tree.order_leaves<T: Any, E>(edit self, items: [T], distance: fn(T, T) -> F64 fails E)
+    fails E | BadDistance | Overflow {
+  require items.size == @size
+
+  flips = ordering.best_flips(self, distances.measure(items, distance))
+  for at, should_flip in flips {
+    if should_flip { @flip(at) }
+  }
 }

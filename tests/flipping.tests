@@ -19,7 +19,7 @@ test "flips change no group" (seed: Int, size: Count, linkage: Linkage, picks: L
   expect_same_groups(tree, original)
 }
 
-fn expect_same_groups(tree: Tree, original: Tree) {
+pub fn expect_same_groups(tree: Tree, original: Tree) {
   expect tree.leaves().sorted() == original.leaves().sorted()
   expect tree.cut_at_largest_gap().labels == original.cut_at_largest_gap().labels
   for at, join in original.joins {

@@ -1,0 +1,97 @@
+import mergetrees { BadDistance, Linkage, Node, Overflow, Tree }
+import random
+import ./flipping { expect_same_groups }
+import ./samples { apart, arbitrary_table, from_table, on_line, positions }
+
+type Few = Int where 0 <= it <= 9
+
+test "points on a line come out in order" {
+  var points = List.filled_by(each(0, 1, 2, 3, 100), at => F64(at).pow(1.5)), rng = random.new(7)
+  rng.shuffle(edit points)
+  var tree = on_line(points, each(Linkage.all))
+  tree.order_leaves(points, apart)
+  ordered = tree.leaves().map(item => points[item])
+  expect ordered.is_sorted() or ordered.reversed().is_sorted()
+}
+
+test "no choice of flips is cheaper" (seed: Int, size: Few, linkage: Linkage) {
+  // The tree is ordered by the distances that built it, or by unrelated ones.
+  table = arbitrary_table(seed, size, each(3, 1000))
+  original = from_table(each(table, arbitrary_table(seed ^ 1, size, 50)), linkage)
+  tree = ordered(original, table)
+  expect_same_groups(tree, original)
+  root = original.root() else return
+  expect cost(table, tree.leaves()) == all_orders(original, root).map(o => cost(table, o)).min()
+}
+
+test "a tree of several batches is as cheap as a plain search finds" {
+  table = arbitrary_table(each(1, 2), 90, 1000)
+  original = from_table(table, each(Linkage.complete, :ward))
+  cheapest = cheapest_orders(original, :join(88), table).values().min()
+  expect cost(table, ordered(original, table).leaves()) == cheapest
+}
+
+test "an order that can't be improved is left alone" (seed: Int, size: Few, linkage: Linkage) {
+  table = arbitrary_table(seed, size, 3)
+  once = ordered(from_table(table, linkage), table)
+  expect ordered(once, table).joins == once.joins
+}
+
+test "a failure leaves the tree as it was" {
+  points = [10.0, 0.0, 11.0, 3.0, 30.0]
+  var tree = on_line(points)
+  expect tree.order_leaves(points, (a, b) => a - b) fails BadDistance { first: 0, second: 2, .. }
+  expect tree.order_leaves(points, (a, b) => 1e308 + apart(a, b)) fails Overflow {}
+  expect tree.joins == on_line(points).joins
+}
+
+test "an overflow in an order that isn't chosen does no harm" {
+  points = [10.0, 0.0, 11.0, 3.0, 30.0]
+  var tree = on_line(points)
+  tree.order_leaves(points, (a, b) => if [3.0, 1.0, 7.0, 19.0].has(apart(a, b)) {
+    1.0
+  } else {
+    1e308
+  })
+
+  expect tree.leaves() == [1, 3, 0, 2, 4]
+}
+
+fn ordered(take tree: Tree, table: [List<F64>]) -> Tree {
+  tree.order_leaves(positions(table.size), (a, b) => table[a][b])
+  tree
+}
+
+fn cost(table: [List<F64>], order: [Size]) -> F64 {
+  var total = 0.0
+  for at in 1..order.size { total += table[order[at - 1]][order[at]] }
+  total
+}
+
+fn all_orders(tree: Tree, node: Node) -> List<List<Size>> {
+  :join(at) = node else return [tree.leaves_under(node)]
+  rights = all_orders(tree, tree.joins[at].right)
+  all_orders(tree, tree.joins[at].left).flat_map(a => rights.flat_map(b => [a + b, b + a]))
+}
+
+// For each first and last item that the branch can have, the cost of its cheapest order.
+fn cheapest_orders(tree: Tree, node: Node, table: [List<F64>]) -> Map<(Size, Size), F64> {
+  var best = Map<(Size, Size), F64>()
+  match node {
+    :leaf(item) => best[(item, item)] = 0.0
+    :join(at) => {
+      rights = cheapest_orders(tree, tree.joins[at].right, table)
+      for (first, exit), left_cost in cheapest_orders(tree, tree.joins[at].left, table) {
+        for (entry, last), right_cost in rights {
+          total = left_cost + table[exit][entry] + right_cost
+          if total < (best.get((first, last)) else F64.infinity()) {
+            best[(first, last)] = total
+            best[(last, first)] = total
+          }
+        }
+      }
+    }
+  }
+
+  best
+}
