@@ -4,11 +4,11 @@
 // groups that are each other's nearest. Joining those brings nothing closer to any other group, so
 // the rest of the chain still holds, and the whole hierarchy takes O(n²) time.
 
-import ./distances { Distances }
+import ./distances { Distance, Distances }
 import ./linkage { Linkage, Side, distance_to_union }
 
 // A group is named by its first item. In a merge, `kept` takes in `absorbed`, which comes later.
-pub data Merge { kept: Size, absorbed: Size, height: F64 }
+pub data Merge { kept: Size, absorbed: Size, height: Distance }
 
 // A result that's worked out from the distances doesn't fit in an F64.
 pub data Overflow {}
@@ -19,6 +19,11 @@ Overflow is Shown {
 
 // Returns the merges that make one group of all the items, from the lowest to the highest.
 pub fn merges(take distances: Distances, linkage: Linkage) -> List<Merge> fails Overflow {
+  claim if succeeds { result.size == max(old distances.size() - 1, 0) }
+  claim if succeeds {
+    can_be_made(result, old distances.size()) and are_rising(result)
+  }
+
   found = follow_chain(distances, linkage)
 
   // The sort has to be stable, so that a merge stays after any of its own height that it builds on.
@@ -27,25 +32,43 @@ pub fn merges(take distances: Distances, linkage: Linkage) -> List<Merge> fails 
 
 // Returns the merges in the order that the chain comes to them.
 fn follow_chain(take distances: Distances, linkage: Linkage) -> List<Merge> fails Overflow {
-  var groups = List<Size>.filled_by(distances.size(), item => item)
-  var sizes = List<Size>.filled(distances.size(), 1)
+  claim if succeeds { result.size == max(old distances.size() - 1, 0) }
+  claim if succeeds {
+    can_be_made(result, old distances.size()) and each_group_rises(result)
+  }
+
+  size = distances.size()
+  var groups = List<Size>.filled_by(size, item => item), sizes = List<Size>.filled(size, 1)
   var chain = List<Size>(), found = List<Merge>()
   while groups.size > 1 {
-    if chain.is_empty() { chain.push(groups[0]) }
-    tip = chain[chain.size - 1]
-    (next, height) = nearest(distances, groups, tip)
-
-    // A tie goes to the group that the chain came from, or it could go around in a circle.
-    if chain.size == 1 or height < distances.between(tip, chain[chain.size - 2]) {
-      chain.push(next)
-      continue
+    invariant distances.size() == size and are_groups(groups, size)
+    invariant groups.size + found.size == size and (size == 0 or groups.size > 0)
+    invariant is_chain(chain, distances, groups)
+    invariant can_be_made(found, size) and each_group_rises(found)
+    invariant every merge in found { not groups.has(merge.absorbed) }
+    invariant every merge in found {
+      if groups.has(merge.kept) { none_closer(distances, groups, merge.kept, merge.height) }
     }
 
-    previous = chain[chain.size - 2]
-    chain.truncate(chain.size - 2)
-    merge = Merge { kept: min(tip, previous), absorbed: max(tip, previous), height }
-    groups.retain(group => group != merge.absorbed)
+    decreases groups.size
+
+    merge = next_merge(edit chain, distances, groups)
+    spec before = distances
+    spec groups_before = groups
+    groups.remove(groups.find(merge.absorbed) else panic("the chain only has current groups"))
+    prove every group in groups { groups_before.has(group) and group != merge.absorbed }
+    prove every group in groups_before { group == merge.absorbed or groups.has(group) }
     update_distances(edit distances, groups, sizes, merge, linkage)
+    prove every from in groups {
+      every to in groups {
+        if from != merge.kept and from != to {
+          distances.at(from, to) >= before.at(from, to)
+            or distances.at(from, to) >= before.at(from, merge.absorbed)
+        }
+      }
+    }
+
+    prove none_closer(distances, groups, merge.kept, merge.height)
     sizes[merge.kept] += sizes[merge.absorbed]
     found.push(merge)
   }
@@ -53,15 +76,63 @@ fn follow_chain(take distances: Distances, linkage: Linkage) -> List<Merge> fail
   found
 }
 
+// Extends the chain until it ends in two groups that are each other's nearest, and takes them off.
+fn next_merge(edit chain: List<Size>, distances: Distances, groups: [Size]) -> Merge {
+  proved require groups.size > 1 and are_groups(groups, distances.size())
+  proved require is_chain(chain, distances, groups)
+
+  claim result.kept < result.absorbed and groups.has(result.kept) and groups.has(result.absorbed)
+  claim result.height == distances.at(result.kept, result.absorbed)
+  claim none_closer(distances, groups, result.kept, result.height)
+  claim none_closer(distances, groups, result.absorbed, result.height)
+  claim is_chain(chain, distances, groups)
+  claim every group in chain { group != result.kept and group != result.absorbed }
+
+  if chain.is_empty() { chain.push(groups[0]) }
+  loop {
+    invariant chain.size > 0 and is_chain(chain, distances, groups)
+
+    tip = chain[chain.size - 1]
+    (next, height) = nearest(distances, groups, tip)
+
+    // A tie goes to the group that the chain came from, or it could go around in a circle.
+    if chain.size > 1 and distances.between(chain[chain.size - 2], tip) <= height {
+      previous = chain[chain.size - 2]
+      chain.truncate(chain.size - 2)
+      return Merge { kept: min(tip, previous), absorbed: max(tip, previous), height }
+    }
+
+    prove every i in 1..chain.size { height < distances.at(chain[i - 1], chain[i]) }
+    prove every i in 1..chain.size { chain[i - 1] != next }
+    chain.push(next)
+  }
+}
+
 // Returns the first of the groups that are nearest to `from`, and its distance.
 fn nearest(distances: Distances, groups: [Size], from: Size) -> (Size, F64) {
+  proved require groups.size > 1 and are_groups(groups, distances.size())
+
+  claim result.0 != from and groups.has(result.0) and result.1 == distances.at(from, result.0)
+  claim none_closer(distances, groups, from, result.1)
+
   var best = from, shortest = F64.infinity()
-  for group in groups {
+  for at, group in groups {
+    invariant if best == from {
+      shortest == F64.infinity() and every i in 0..at { groups[i] == from }
+    } else {
+      groups.has(best) and shortest == distances.at(from, best)
+    }
+
+    invariant every i in 0..at {
+      groups[i] == from or shortest <= distances.at(from, groups[i])
+    }
+
     if group == from { continue }
     distance = distances.between(from, group)
     if distance < shortest { (best, shortest) = (group, distance) }
   }
 
+  prove groups[0] != groups[1]
   (best, shortest)
 }
 
@@ -73,7 +144,18 @@ fn update_distances(
   merge: Merge,
   linkage: Linkage,
 ) fails Overflow {
+  proved require are_groups(groups, distances.size()) and not groups.has(merge.absorbed)
+  proved require merge.kept < merge.absorbed < distances.size()
+
+  claim distances.size() == old distances.size()
+  claim others_are_unchanged(distances, old distances, merge.kept)
+  claim every group in groups { is_no_closer(distances, old distances, merge, group) }
+
   for group in groups {
+    invariant distances.size() == old distances.size()
+    invariant others_are_unchanged(distances, old distances, merge.kept)
+    invariant every other in groups { is_no_closer(distances, old distances, merge, other) }
+
     if group == merge.kept { continue }
     kept = Side { distance: distances.between(merge.kept, group), size: sizes[merge.kept] }
     absorbed = Side {
@@ -85,4 +167,71 @@ fn update_distances(
     if not distance.is_finite() { fail Overflow {} }
     distances.set(merge.kept, group, distance)
   }
+}
+
+// Each merge is of two different groups, and neither has been absorbed by an earlier one.
+pub spec fn can_be_made(merges: [Merge], size: Int) -> Bool {
+  (every merge in merges { merge.kept < merge.absorbed < size }) and every j in 0..merges.size {
+    every i in 0..j { not involves(merges[j], merges[i].absorbed) }
+  }
+}
+
+pub spec fn are_rising(merges: [Merge]) -> Bool {
+  every j in 0..merges.size {
+    every i in 0..j { merges[i].height <= merges[j].height }
+  }
+}
+
+// No merge is lower than one that it builds on.
+spec fn each_group_rises(merges: [Merge]) -> Bool {
+  every j in 0..merges.size {
+    every i in 0..j {
+      if involves(merges[j], merges[i].kept) { merges[i].height <= merges[j].height }
+    }
+  }
+}
+
+spec fn involves(merge: Merge, group: Int) -> Bool {
+  group == merge.kept or group == merge.absorbed
+}
+
+spec fn are_groups(groups: [Size], size: Int) -> Bool {
+  every j in 0..groups.size {
+    groups[j] < size and every i in 0..j { groups[i] < groups[j] }
+  }
+}
+
+spec fn none_closer(distances: Distances, groups: [Size], from: Int, limit: F64) -> Bool {
+  every group in groups { group == from or limit <= distances.at(from, group) }
+}
+
+// The chain has no group twice, each link leads to a nearest neighbor, and none is longer than one
+// before it.
+spec fn is_chain(chain: [Size], distances: Distances, groups: [Size]) -> Bool {
+  (every group in chain { groups.has(group) })
+    and (every j in 0..chain.size {
+      every i in 0..j { chain[i] != chain[j] }
+    })
+    and (every i in 1..chain.size {
+      none_closer(distances, groups, chain[i - 1], distances.at(chain[i - 1], chain[i]))
+    })
+    and every j in 1..chain.size {
+      every i in 1..j {
+        distances.at(chain[j - 1], chain[j]) <= distances.at(chain[i - 1], chain[i])
+      }
+    }
+}
+
+spec fn others_are_unchanged(after: Distances, before: Distances, changed: Int) -> Bool {
+  every a in 0..before.size() {
+    every b in 0..before.size() {
+      a == changed or b == changed or identical(after.at(a, b), before.at(a, b))
+    }
+  }
+}
+
+// The union is no closer to this group than the nearer of its two sides was.
+spec fn is_no_closer(after: Distances, before: Distances, merge: Merge, group: Int) -> Bool {
+  after.at(merge.kept, group) >= before.at(merge.kept, group)
+    or after.at(merge.kept, group) >= before.at(merge.absorbed, group)
 }

@@ -11,15 +11,22 @@ BadDistance is Shown {
   }
 }
 
+pub type Distance = F64 where it >= 0.0 and it.is_finite()
+
 // Half of a symmetric table. Row i has the distances from i to each position after it.
-pub type Distances { rows: List<List<F64>> }
+pub type Distances { rows: List<List<Distance>> }
+  claim every i in 0..@rows.size { @rows[i].size == @rows.size - i - 1 }
 
 // Calls `distance` once for each pair, with the earlier item first.
 pub fn measure<T: Any, E>(items: [T], distance: fn(T, T) -> F64 fails E) -> Distances
     fails E | BadDistance {
-  var rows = List<List<F64>>()
+  claim if succeeds { result.size() == items.size }
+
+  var rows = List<List<Distance>>()
   for first in 0..items.size {
-    var row = List<F64>()
+    invariant rows.size == first and every i in 0..first { rows[i].size == items.size - i - 1 }
+
+    var row = List<Distance>()
     row.reserve_exact(items.size - first - 1)  // Growing by steps would take half as much again.
     for second in first + 1..items.size {
       found = distance(items[first], items[second])
@@ -39,10 +46,31 @@ pub fn measure<T: Any, E>(items: [T], distance: fn(T, T) -> F64 fails E) -> Dist
 // The number of items.
 pub fn Distances.size(self) -> Size { @rows.size }
 
-pub inline fn Distances.between(self, a: Size, b: Size) -> F64 {
+pub inline fn Distances.between(self, a: Size, b: Size) -> Distance {
+  claim identical(result, @at(a, b))
+
   @rows[min(a, b)][max(a, b) - min(a, b) - 1]
 }
 
-pub inline fn Distances.set(edit self, a: Size, b: Size, distance: F64) {
+pub inline fn Distances.set(edit self, a: Size, b: Size, distance: Distance) {
+  claim @size() == old @size()
+  claim every x in 0..@size() {
+    every y in 0..@size() {
+      is_changed = (x == a and y == b) or (x == b and y == a)
+      identical(@at(x, y), if is_changed { distance } else { (old self).at(x, y) })
+    }
+  }
+
   @rows[min(a, b)][max(a, b) - min(a, b) - 1] = distance
+}
+
+// What `between` returns, with a value for any two numbers.
+pub spec fn Distances.at(self, a: Int, b: Int) -> F64 {
+  if 0 <= a < b < @rows.size {
+    @rows[a][b - a - 1]
+  } else if 0 <= b < a < @rows.size {
+    @rows[b][a - b - 1]
+  } else {
+    0.0
+  }
 }

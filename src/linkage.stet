@@ -12,8 +12,7 @@ pub data Side { distance: F64, size: Size }
 // Returns the distance from a third group to the union of a and b, which are `apart` from each
 // other and no closer to the third.
 //
-// These are Lance and Williams's formulas, arranged so that rounding can't make the union closer
-// than both of its sides. The nearest-neighbor chain depends on that.
+// These are Lance and Williams's formulas.
 pub inline fn distance_to_union(
   linkage: Linkage,
   a: Side,
@@ -21,12 +20,20 @@ pub inline fn distance_to_union(
   apart: F64,
   third_size: Size,
 ) -> F64 {
+  // The union is never closer than both of its sides. The nearest-neighbor chain depends on that.
+  claim if a.distance.is_finite() and b.distance.is_finite() {
+    result >= a.distance or result >= b.distance
+  }
+
   (near, far) = if a.distance <= b.distance { (a, b) } else { (b, a) }
-  match linkage {
+  distance = match linkage {
     :complete => far.distance
     :average => average(near, far)
     :ward => ward(near, far, apart, F64(third_size))
   }
+
+  // The exact value is never below the near side's, so this can only undo rounding.
+  if distance > near.distance { distance } else { near.distance }
 }
 
 inline fn average(near: Side, far: Side) -> F64 {
@@ -45,8 +52,5 @@ inline fn ward(near: Side, far: Side, apart: F64, third_size: F64) -> F64 {
   weighted = (F64(far.size) + third_size)
     + (F64(near.size) + third_size) * near_ratio * near_ratio
     - third_size * apart_ratio * apart_ratio
-  distance = far.distance * (weighted / (F64(near.size) + F64(far.size) + third_size)).sqrt()
-
-  // The exact value is never below the near side's, so this can only undo rounding.
-  if distance > near.distance { distance } else { near.distance }
+  far.distance * (weighted / (F64(near.size) + F64(far.size) + third_size)).sqrt()
 }
