@@ -5,7 +5,7 @@
 
 pub module
 
-part cuts
+part cuts, proofs/lemmas
 
 import ./src/chain { Merge }
 import ./src/distances
@@ -29,6 +29,21 @@ pub type Tree {
   // The joins from the lowest to the highest. Each comes after the joins beneath it.
   pub readonly joins: List<Join>,
 }
+  claim @joins.size == max(@size - 1, 0)
+  claim branches_come_first(@size, @joins) and share_no_branch(@joins)
+  claim heights_rise(@joins) and sizes_add_up(@joins)
+
+  // Only the root isn't a branch of some join.
+  claim every node: Node {
+    if is_node(node, @size, @joins.size - 1) and @size > 1 { is_joined(node, @joins, @joins.size) }
+  }
+
+  // No join is lower than the joins beneath it.
+  claim every join in @joins {
+    every at in 0..@joins.size {
+      if has_branch(join, :join(at)) { @joins[at].height <= join.height }
+    }
+  }
 
 // Starts with each item in a group of its own, and joins the closest two until there's only one.
 //
@@ -36,20 +51,37 @@ pub type Tree {
 // number that isn't negative. For n items, this takes O(n²) time and 4n² bytes.
 pub fn build<T: Any, E>(items: [T], linkage: Linkage, distance: fn(T, T) -> F64 fails E) -> Tree
     fails E | BadDistance | Overflow {
+  claim if succeeds { result.size == items.size }
+
   assemble(items.size, chain.merges(distances.measure(items, distance), linkage))
 }
 
 fn assemble(size: Size, merges: [Merge]) -> Tree {
+  proved require merges.size == max(size - 1, 0)
+  proved require chain.can_be_made(merges, size) and chain.are_rising(merges)
+
+  claim result.size == size
+
   var joins = List<Join>()
 
   // For each item that names a group, the node at the top of that group.
   var tops = List<Node>.filled_by(size, item => :leaf(item))
   for at, merge in merges {
+    invariant joins.size == at and tops.size == size
+    invariant branches_come_first(size, joins) and share_no_branch(joins) and sizes_add_up(joins)
+    invariant every i in 0..at { joins[i].height == merges[i].height }
+    invariant are_tops(tops, merges, joins)
+
     left = tops[merge.kept]
     right = tops[merge.absorbed]
     leaf_count = size_of(joins, left) + size_of(joins, right)
     joins.push(Join { left, right, height: merge.height, size: leaf_count })
     tops[merge.kept] = :join(at)
+  }
+
+  proof only_first_is_left(merges, size)
+  prove if size > 1 {
+    not is_joined(:join(size - 2), joins, joins.size) and tops[0] == :join(size - 2)
   }
 
   Tree { size, joins }
@@ -80,18 +112,45 @@ pub fn Tree.leaf_count(self, branch: Node) -> Size { size_of(@joins, branch) }
 
 // Returns every item's position, from the leftmost leaf to the rightmost.
 pub fn Tree.leaves(self) -> List<Size> {
+  // Every item is exactly one leaf.
+  claim every item in 0..@size { result.count_of(item) == 1 }
+  claim every item in result { item < @size }
+
   root = @root() else return []
+  prove every item in 0..@size { @is_under(item, root) } by { all_are_under_root(self, item) }
   @leaves_under(root)
 }
 
 // Returns the positions of the items in one branch, from left to right.
 pub fn Tree.leaves_under(self, branch: Node) -> List<Size> {
+  require match branch {
+    :leaf(item) => item < @size
+    :join(at) => at < @joins.size
+  }
+
+  claim every item in 0..@size { result.count_of(item) == Int(@is_under(item, branch)) }
+  claim every item in result { item < @size }
+
   // A tree can be as deep as it has items, which is too deep to recurse.
   var leaves = List<Size>(), pending: List<Node> = [branch]
   while pending.pop() is some(node) {
+    invariant every item in leaves { item < @size }
+    invariant every each in pending { is_node(each, @size, @joins.size) }
+    invariant every item in 0..@size {
+      leaves.count_of(item) + pending.count(each => @is_under(item, each))
+        == Int(@is_under(item, branch))
+    }
+
     match node {
       :leaf(item) => leaves.push(item)
       :join(at) => {
+        prove every item in 0..@size {
+          Int(@is_under(item, node))
+            == Int(@is_under(item, @joins[at].left)) + Int(@is_under(item, @joins[at].right))
+        } by {
+          is_under_one_branch(self, item, at)
+        }
+
         pending.push(@joins[at].right)
         pending.push(@joins[at].left)
       }
@@ -122,4 +181,73 @@ pub fn Tree.order_leaves<T: Any, E>(edit self, items: [T], distance: fn(T, T) ->
   for at, should_flip in flips {
     if should_flip { @flip(at) }
   }
+}
+
+// The claims are written in these terms.
+
+// The highest node that's at or above this one, once the first `made` joins have been made.
+pub spec fn Tree.top(self, node: Node, made: Int) -> Node {
+  if not (0 < made <= @joins.size) { return node }
+  before = @top(node, made - 1)
+  if has_branch(@joins[made - 1], before) { :join(made - 1) } else { before }
+}
+
+pub spec fn Tree.is_under(self, item: Size, node: Node) -> Bool {
+  @top(:leaf(item), joins_needed(node)) == node
+}
+
+// The number of joins that have to be made before the node exists.
+spec fn joins_needed(node: Node) -> Int {
+  match node {
+    :leaf(_) => 0
+    :join(at) => at + 1
+  }
+}
+
+spec fn has_branch(join: Join, node: Node) -> Bool { join.left == node or join.right == node }
+
+spec fn is_node(node: Node, leaf_count: Int, made: Int) -> Bool {
+  match node {
+    :leaf(item) => item < leaf_count
+    :join(at) => at < made
+  }
+}
+
+spec fn is_joined(node: Node, joins: [Join], made: Int) -> Bool {
+  any at in 0..min(made, joins.size) { has_branch(joins[at], node) }
+}
+
+// Each join has two different branches, which exist by the time that it's made.
+spec fn branches_come_first(leaf_count: Int, joins: [Join]) -> Bool {
+  every at, join in joins {
+    join.left != join.right
+      and is_node(join.left, leaf_count, at)
+      and is_node(join.right, leaf_count, at)
+  }
+}
+
+spec fn share_no_branch(joins: [Join]) -> Bool {
+  every j in 0..joins.size {
+    every i in 0..j {
+      not has_branch(joins[i], joins[j].left) and not has_branch(joins[i], joins[j].right)
+    }
+  }
+}
+
+spec fn heights_rise(joins: [Join]) -> Bool {
+  every j, join in joins {
+    join.height >= 0.0
+      and join.height.is_finite()
+      and every i in 0..j { joins[i].height <= join.height }
+  }
+}
+
+spec fn sizes_add_up(joins: [Join]) -> Bool {
+  every join in joins {
+    join.size == stated_size(joins, join.left) + stated_size(joins, join.right)
+  }
+}
+
+spec fn stated_size(joins: [Join], node: Node) -> Int {
+  if node is :join(at) and at < joins.size { joins[at].size } else { 1 }
 }
