@@ -11,11 +11,27 @@ pub type Groups {
   // For each item, the number of its group.
   pub readonly labels: List<Size>,
 }
+  claim every label in @labels { label < @count }
 
 // Returns the positions of each group's items, in ascending order.
 pub fn Groups.members(self) -> List<List<Size>> {
+  claim result.size == @count
+  claim every label, group in result {
+    every item: Size { group.count_of(item) == Int(@labels.get(item) == label) }
+  }
+
   var members = List.filled(@count, List<Size>())
-  for item, label in @labels { members[label].push(item) }
+  for item, label in @labels {
+    invariant members.size == @count
+    invariant every number, group in members {
+      every other: Size {
+        group.count_of(other) == Int(other < item and @labels[other] == number)
+      }
+    }
+
+    members[label].push(item)
+  }
+
   members
 }
 
@@ -32,6 +48,12 @@ BadCut is Shown {
 
 // Returns the groups that the joins at or below this height make.
 pub fn Tree.cut_at_height(self, height: F64) -> Groups fails BadCut {
+  claim fails == height.is_nan()
+  claim if succeeds { @is_cut(result) }
+  claim if succeeds {
+    every at, join in @joins { (at < @size - result.count) == (join.height <= height) }
+  }
+
   if height.is_nan() { fail :height_is_nan }
   @groups_after(@joins.partition_point(join => join.height <= height))
 }
@@ -39,6 +61,9 @@ pub fn Tree.cut_at_height(self, height: F64) -> Groups fails BadCut {
 // Returns exactly `count` groups, which can be from 1 to the number of items, or 0 if there are
 // none. If that falls among joins of one height, those that come first in `joins` are made.
 pub fn Tree.cut_into(self, count: Int) -> Groups fails BadCut {
+  claim succeeds == (1 <= count <= @size or (count == 0 and @size == 0))
+  claim if succeeds { @is_cut(result) and result.count == count }
+
   if not (min(1, @size) <= count <= @size) { fail :count_out_of_range(count) }
   @groups_after(@size - count)
 }
@@ -49,8 +74,30 @@ pub data Gap { below: F64, above: F64, group_count: Size }
 // Returns the widest gap between successive joins, or none if no two joins differ in height. Of
 // gaps that are equally wide, it returns the highest, which gives the fewest groups.
 pub fn Tree.largest_gap(self) -> Gap? {
+  claim match result {
+    none => every at in 1..@joins.size { @gap_below(at) <= 0.0 }
+    some(gap) => {
+      at = @size - gap.group_count
+      @is_largest_gap(at) and gap.below == @joins[at - 1].height and gap.above == @joins[at].height
+    }
+  }
+
   var largest: Gap? = none, widest = 0.0
   for at in reverse 1..@joins.size {
+    invariant every i in max(at, 1)..@joins.size { @gap_below(i) <= widest }
+    invariant match largest {
+      none => widest == 0.0
+      some(gap) => {
+        best = @size - gap.group_count
+        max(at, 1) <= best < @joins.size
+          and widest > 0.0
+          and widest == @gap_below(best)
+          and gap.below == @joins[best - 1].height
+          and gap.above == @joins[best].height
+          and every i in best + 1..@joins.size { @gap_below(i) < widest }
+      }
+    }
+
     below = @joins[at - 1].height
     above = @joins[at].height
     if above - below > widest {
@@ -65,19 +112,53 @@ pub fn Tree.largest_gap(self) -> Gap? {
 // Returns the groups as they are in the largest gap. If there's no gap, nothing sets any items
 // apart, so they're all one group.
 pub fn Tree.cut_at_largest_gap(self) -> Groups {
+  claim @is_cut(result)
+  claim if every at in 1..@joins.size { @gap_below(at) <= 0.0 } {
+    result.count == min(@size, 1)
+  } else {
+    @is_largest_gap(@size - result.count)
+  }
+
   @groups_after(if @largest_gap() is some(gap) { @size - gap.group_count } else { @joins.size })
 }
 
 // Returns the groups that the first `made` joins make.
 fn Tree.groups_after(self, made: Size) -> Groups {
+  proved require made <= @joins.size
+
+  claim @is_cut(result) and result.count == @size - made
+
   // For each node's slot, the slot of the highest node above it that has been made.
   var tops = List<Size>.filled_by(@size + made, slot => slot)
+  prove every node: Node {
+    if not is_joined(node, @joins, made) { @top(node, made) == node }
+  } by {
+    unjoined_is_own_top(self, node, made)
+  }
+
   for at in reverse 0..made {
+    invariant tops.size == @size + made
+    invariant every node: Node {
+      if is_node(node, @size, made) and not is_joined(node, @joins, at) {
+        tops[place(@size, node)] == place(@size, @top(node, made))
+      }
+    }
+
+    proof branches_share_top(self, at, made)
+    prove not is_joined(:join(at), @joins, at + 1)
     top = tops[@size + at]
     tops[slot_of(@size, @joins[at].left)] = top
     tops[slot_of(@size, @joins[at].right)] = top
   }
 
+  prove every item in 0..@size {
+    tops[item] == place(@size, @top(:leaf(item), made))
+      and is_node(@top(:leaf(item), made), @size, made)
+  } by {
+    top_is_standing(self, item, made)
+  }
+
+  proof count_tops(self, made, tops[..@size])
   number_groups(tops[..@size])
 }
 
@@ -91,11 +172,55 @@ fn slot_of(leaf_count: Size, node: Node) -> Int {
 
 // Makes a group of the items that have the same key.
 fn number_groups(keys: [Size]) -> Groups {
+  claim result.labels.size == keys.size and result.count == distinct_count(keys)
+  claim every a in 0..keys.size {
+    every b in 0..keys.size {
+      (result.labels[a] == result.labels[b]) == (keys[a] == keys[b])
+    }
+  }
+
   var numbers = Map<Size, Size>(), labels = List<Size>()
-  for key in keys {
+  for at, key in keys {
+    invariant labels.size == at and numbers.size == range_list(0, at).count(i => is_new(keys, i))
+    invariant every i in 0..at {
+      numbers.get(keys[i]) == labels[i] and labels[i] < numbers.size
+    }
+
+    invariant every known, _ in numbers {
+      any i in 0..at { keys[i] == known }
+    }
+
+    invariant every a in 0..at {
+      every b in 0..at { (labels[a] == labels[b]) == (keys[a] == keys[b]) }
+    }
+
+    prove numbers.has(key) != is_new(keys, at)
     if not numbers.has(key) { numbers[key] = numbers.size }
     labels.push(numbers[key])
   }
 
   Groups { count: numbers.size, labels }
+}
+
+// Whether these are the groups that the lowest joins make, given that each join leaves one fewer.
+pub spec fn Tree.is_cut(self, groups: Groups) -> Bool {
+  made = @size - groups.count
+  0 <= made <= @joins.size and groups.labels.size == @size and every a in 0..@size {
+    every b in 0..@size {
+      (groups.labels[a] == groups.labels[b]) == (@top(:leaf(a), made) == @top(:leaf(b), made))
+    }
+  }
+}
+
+// How much higher this join is than the one before it.
+pub spec fn Tree.gap_below(self, at: Int) -> F64 {
+  if 1 <= at < @joins.size { @joins[at].height - @joins[at - 1].height } else { 0.0 }
+}
+
+// No gap is wider than the one below this join, and no higher one is as wide.
+pub spec fn Tree.is_largest_gap(self, at: Int) -> Bool {
+  1 <= at < @joins.size
+    and @gap_below(at) > 0.0
+    and (every i in 1..at { @gap_below(i) <= @gap_below(at) })
+    and every i in at + 1..@joins.size { @gap_below(i) < @gap_below(at) }
 }

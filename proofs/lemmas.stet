@@ -73,3 +73,142 @@ proof fn is_under_one_branch(tree: Tree, item: Size, at: Size) {
   top_lasts(tree, item, tree.joins[at].left, at)
   top_lasts(tree, item, tree.joins[at].right, at)
 }
+
+// What slot_of returns.
+spec fn place(leaf_count: Int, node: Node) -> Int {
+  match node {
+    :leaf(item) => item
+    :join(at) => leaf_count + at
+  }
+}
+
+proof fn unjoined_is_own_top(tree: Tree, node: Node, made: Int) {
+  claim if not is_joined(node, tree.joins, made) { tree.top(node, made) == node }
+
+  if made > 0 { unjoined_is_own_top(tree, node, made - 1) }
+}
+
+proof fn branches_share_top(tree: Tree, at: Size, made: Int) {
+  require at < made <= tree.joins.size
+
+  claim tree.top(tree.joins[at].left, made) == tree.top(:join(at), made)
+  claim tree.top(tree.joins[at].right, made) == tree.top(:join(at), made)
+
+  if made > at + 1 {
+    branches_share_top(tree, at, made - 1)
+  } else {
+    unjoined_is_own_top(tree, tree.joins[at].left, at)
+    unjoined_is_own_top(tree, tree.joins[at].right, at)
+    unjoined_is_own_top(tree, :join(at), made)
+  }
+}
+
+// To count a cut's groups, we count the items that come first in theirs. Each join takes that place
+// from exactly one item.
+
+spec fn is_new(keys: [Size], at: Int) -> Bool {
+  0 <= at < keys.size and every i in 0..at { keys[i] != keys[at] }
+}
+
+spec fn distinct_count(keys: [Size]) -> Int { range_list(0, keys.size).count(i => is_new(keys, i)) }
+
+// The earliest item in a branch.
+spec fn first_item(tree: Tree, node: Node) -> Size {
+  decreases joins_needed(node)
+
+  match node {
+    :leaf(item) => item
+    :join(at) => if at < tree.joins.size {
+      min(first_item(tree, tree.joins[at].left), first_item(tree, tree.joins[at].right))
+    } else {
+      0
+    }
+  }
+}
+
+spec fn comes_first(tree: Tree, item: Int, made: Int) -> Bool {
+  0 <= item < tree.size and first_item(tree, tree.top(:leaf(item), made)) == item
+}
+
+proof fn first_item_is_under(tree: Tree, node: Node) {
+  require is_node(node, tree.size, tree.joins.size)
+  decreases joins_needed(node)
+
+  claim first_item(tree, node) < tree.size and tree.is_under(first_item(tree, node), node)
+
+  if node is :join(at) {
+    first_item_is_under(tree, tree.joins[at].left)
+    first_item_is_under(tree, tree.joins[at].right)
+    is_under_one_branch(tree, first_item(tree, node), at)
+  }
+}
+
+proof fn first_item_has_top(tree: Tree, node: Node, made: Int) {
+  require 0 <= made <= tree.joins.size, is_node(node, tree.size, made)
+  require not is_joined(node, tree.joins, made)
+
+  claim first_item(tree, node) < tree.size and tree.top(:leaf(first_item(tree, node)), made) == node
+
+  first_item_is_under(tree, node)
+  top_lasts(tree, first_item(tree, node), node, made)
+}
+
+proof fn none_is_before_first(tree: Tree, item: Size, made: Int) {
+  require 0 <= made <= tree.joins.size
+
+  claim first_item(tree, tree.top(:leaf(item), made)) <= item
+
+  if made > 0 { none_is_before_first(tree, item, made - 1) }
+}
+
+proof fn count_firsts(tree: Tree, made: Int) {
+  require 0 <= made <= tree.joins.size
+
+  claim range_list(0, tree.size).count(i => comes_first(tree, i, made)) == tree.size - made
+
+  items = range_list(0, tree.size)
+  if made > 0 {
+    count_firsts(tree, made - 1)
+    join = tree.joins[made - 1]
+    first_item_has_top(tree, join.left, made - 1)
+    first_item_has_top(tree, join.right, made - 1)
+    later = max(first_item(tree, join.left), first_item(tree, join.right))
+    prove comes_first(tree, later, made - 1) and not comes_first(tree, later, made)
+    prove every i in 0..tree.size {
+      i == later or comes_first(tree, i, made - 1) == comes_first(tree, i, made)
+    }
+
+    count_differs_at(
+      items,
+      later,
+      i => comes_first(tree, i, made - 1),
+      i => comes_first(tree, i, made),
+    )
+  } else {
+    prove every i in items { comes_first(tree, i, made) }
+  }
+}
+
+proof fn count_tops(tree: Tree, made: Int, keys: [Size]) {
+  require 0 <= made <= tree.joins.size, keys.size == tree.size
+  require every a in 0..tree.size {
+    every b in 0..tree.size {
+      (keys[a] == keys[b]) == (tree.top(:leaf(a), made) == tree.top(:leaf(b), made))
+    }
+  }
+
+  claim distinct_count(keys) == tree.size - made
+
+  prove every i in 0..tree.size { first_item(tree, tree.top(:leaf(i), made)) <= i } by {
+    none_is_before_first(tree, i, made)
+  }
+
+  prove every i in 0..tree.size { is_new(keys, i) == comes_first(tree, i, made) } by {
+    top_is_standing(tree, i, made)
+    first_item_has_top(tree, tree.top(:leaf(i), made), made)
+    prove keys[first_item(tree, tree.top(:leaf(i), made))] == keys[i]
+  }
+
+  count_same(range_list(0, tree.size), i => is_new(keys, i), i => comes_first(tree, i, made))
+  count_firsts(tree, made)
+}
