@@ -164,6 +164,10 @@ pub fn Tree.leaves_under(self, branch: Node) -> List<Size> {
 pub fn Tree.flip(edit self, at: Size) {
   require at < @joins.size
 
+  claim @is_flip_of(old self)
+  claim @joins[at].left == old @joins[at].right and @joins[at].right == old @joins[at].left
+  claim every other, join in @joins { other == at or identical(join, (old @joins)[other]) }
+
   join = @joins[at]
   @joins[at] = Join { ..join, left: join.right, right: join.left }
 }
@@ -177,8 +181,13 @@ pub fn Tree.order_leaves<T: Any, E>(edit self, items: [T], distance: fn(T, T) ->
     fails E | BadDistance | Overflow {
   require items.size == @size
 
+  claim @is_flip_of(old self)
+  claim if fails { identical(self, old self) }
+
   flips = ordering.best_flips(self, distances.measure(items, distance))
   for at, should_flip in flips {
+    invariant @is_flip_of(old self)
+
     if should_flip { @flip(at) }
   }
 }
@@ -194,6 +203,15 @@ pub spec fn Tree.top(self, node: Node, made: Int) -> Node {
 
 pub spec fn Tree.is_under(self, item: Size, node: Node) -> Bool {
   @top(:leaf(item), joins_needed(node)) == node
+}
+
+// Whether two trees differ only in which branches are on the left.
+pub spec fn Tree.is_flip_of(self, other: Tree) -> Bool {
+  @size == other.size and @joins.size == other.joins.size and every at, join in @joins {
+    original = other.joins[at]
+    identical(join, original)
+      or identical(join, Join { ..original, left: original.right, right: original.left })
+  }
 }
 
 // The number of joins that have to be made before the node exists.

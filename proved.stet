@@ -1,7 +1,7 @@
 // Rules that compare several calls. This file is only here for its proofs, and the package's users
 // can't import it.
 
-import ./mergetrees { Groups, Tree }
+import ./mergetrees { Groups, Node, Tree }
 
 // A finer cut only splits the groups of a coarser one. Each way to cut claims `is_cut` of its
 // result, so this covers any two of them.
@@ -27,6 +27,45 @@ pub proof fn lower_cut_only_splits(tree: Tree, low: F64, high: F64) {
   finer_cut_only_splits(tree, tree.cut_at_height(low), tree.cut_at_height(high))
 }
 
+// Flipping branches never changes which items belong together, in a branch or in any cut. `flip`
+// and `order_leaves` both claim `is_flip_of`.
+pub proof fn flips_keep_branches(tree: Tree, flipped: Tree, at: Size, item: Size) {
+  require flipped.is_flip_of(tree), at < tree.joins.size, item < tree.size
+
+  claim flipped.leaves_under(:join(at)).count_of(item)
+    == tree.leaves_under(:join(at)).count_of(item)
+
+  flips_keep_tops(tree, flipped, :leaf(item), at + 1)
+}
+
+pub proof fn flips_keep_cut_by_count(tree: Tree, flipped: Tree, count: Int) {
+  require flipped.is_flip_of(tree), 1 <= count <= tree.size
+
+  claim are_same_groups(tree.cut_into(count), flipped.cut_into(count))
+
+  flips_keep_cuts(tree, flipped, tree.cut_into(count), flipped.cut_into(count))
+}
+
+pub proof fn flips_keep_cut_by_height(tree: Tree, flipped: Tree, height: F64) {
+  require flipped.is_flip_of(tree), not height.is_nan()
+
+  claim are_same_groups(tree.cut_at_height(height), flipped.cut_at_height(height))
+
+  flips_keep_cuts(tree, flipped, tree.cut_at_height(height), flipped.cut_at_height(height))
+}
+
+pub proof fn flips_keep_cut_by_gap(tree: Tree, flipped: Tree) {
+  require flipped.is_flip_of(tree)
+
+  claim are_same_groups(tree.cut_at_largest_gap(), flipped.cut_at_largest_gap())
+
+  prove every at in 1..tree.joins.size { identical(tree.gap_below(at), flipped.gap_below(at)) }
+
+  flips_keep_cuts(tree, flipped, tree.cut_at_largest_gap(), flipped.cut_at_largest_gap())
+}
+
+spec fn are_same_groups(a: Groups, b: Groups) -> Bool { only_splits(a, b) and only_splits(b, a) }
+
 // Any two items that share a group in `fine` also share one in `coarse`.
 spec fn only_splits(fine: Groups, coarse: Groups) -> Bool {
   fine.labels.size == coarse.labels.size and every a in 0..fine.labels.size {
@@ -44,4 +83,26 @@ proof fn stay_together(tree: Tree, a: Size, b: Size, made: Int, more: Int) {
   }
 
   if more > made { stay_together(tree, a, b, made, more - 1) }
+}
+
+proof fn flips_keep_tops(tree: Tree, flipped: Tree, node: Node, made: Int) {
+  require flipped.is_flip_of(tree)
+
+  claim flipped.top(node, made) == tree.top(node, made)
+
+  if made > 0 { flips_keep_tops(tree, flipped, node, made - 1) }
+}
+
+proof fn flips_keep_cuts(tree: Tree, flipped: Tree, before: Groups, after: Groups) {
+  require flipped.is_flip_of(tree)
+  require tree.is_cut(before), flipped.is_cut(after), before.count == after.count
+
+  claim are_same_groups(before, after)
+
+  made = tree.size - before.count
+  prove every item in 0..tree.size {
+    flipped.top(:leaf(item), made) == tree.top(:leaf(item), made)
+  } by {
+    flips_keep_tops(tree, flipped, :leaf(item), made)
+  }
 }
