@@ -141,6 +141,8 @@ pub fn Tree.leaves_under(self, branch: Node) -> List<Size> {
         == Int(@is_under(item, branch))
     }
 
+    decreases pending.sum(each => 2 * stated_size(@joins, each) - 1)
+
     match node {
       :leaf(item) => leaves.push(item)
       :join(at) => {
@@ -262,7 +264,7 @@ spec fn heights_rise(joins: [Join]) -> Bool {
 
 spec fn sizes_add_up(joins: [Join]) -> Bool {
   every join in joins {
-    join.size == stated_size(joins, join.left) + stated_size(joins, join.right)
+    join.size >= 2 and join.size == stated_size(joins, join.left) + stated_size(joins, join.right)
   }
 }
 

@@ -91,7 +91,9 @@ fn next_merge(edit chain: List<Size>, distances: Distances, groups: [Size]) -> M
   if chain.is_empty() { chain.push(groups[0]) }
   loop {
     invariant chain.size > 0 and is_chain(chain, distances, groups)
+    decreases groups.size - chain.size
 
+    proof pigeonhole(chain, group => group, groups)
     tip = chain[chain.size - 1]
     (next, height) = nearest(distances, groups, tip)
 
