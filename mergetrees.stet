@@ -99,8 +99,19 @@ pub fn Tree.root(self) -> Node? {
   if @size == 0 { none } else if @size == 1 { :leaf(0) } else { :join(@size - 2) }
 }
 
+// Whether this node is in the tree. Passing one that isn't to any other method is a bug, and
+// panics.
+pub fn Tree.has(self, node: Node) -> Bool {
+  match node {
+    :leaf(item) => item < @size
+    :join(at) => at < @joins.size
+  }
+}
+
 // Returns a join's height, or 0 for a leaf.
 pub fn Tree.height(self, node: Node) -> F64 {
+  require @has(node)
+
   match node {
     :leaf(_) => 0.0
     :join(at) => @joins[at].height
@@ -108,7 +119,11 @@ pub fn Tree.height(self, node: Node) -> F64 {
 }
 
 // Returns the number of items in a branch.
-pub fn Tree.leaf_count(self, branch: Node) -> Size { size_of(@joins, branch) }
+pub fn Tree.leaf_count(self, branch: Node) -> Size {
+  require @has(branch)
+
+  size_of(@joins, branch)
+}
 
 // Returns every item's position, from the leftmost leaf to the rightmost.
 pub fn Tree.leaves(self) -> List<Size> {
@@ -123,10 +138,7 @@ pub fn Tree.leaves(self) -> List<Size> {
 
 // Returns the positions of the items in one branch, from left to right.
 pub fn Tree.leaves_under(self, branch: Node) -> List<Size> {
-  require match branch {
-    :leaf(item) => item < @size
-    :join(at) => at < @joins.size
-  }
+  require @has(branch)
 
   claim every item in 0..@size { result.count_of(item) == Int(@is_under(item, branch)) }
   claim every item in result { item < @size }

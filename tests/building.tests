@@ -24,6 +24,13 @@ test "no items give an empty tree, and one item gives a leaf" {
   expect single.root() == :leaf(0) and single.joins.is_empty() and single.leaves() == [0]
 }
 
+test "a tree only has its own nodes" {
+  tree = on_line([0.0, 1.0, 5.0])
+  expect tree.has(:leaf(2)) and tree.has(:join(1))
+  expect not tree.has(:leaf(3)) and not tree.has(:join(2))
+  expect tree.leaf_count(:leaf(2)) == 1 and tree.leaf_count(:join(1)) == 3
+}
+
 test "distances that can't be used are refused" {
   expect on_line([1.0, 2.0, F64.nan()]) fails BadDistance { first: 0, second: 2, .. }
   expect on_line([0.0, 0.0, 1.7e308, 1.7e308], :ward) fails Overflow {}
