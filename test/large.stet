@@ -1,0 +1,59 @@
+// Builds, cuts and orders trees that are too large for the tests, both bushy and deep.
+
+import mergetrees { Linkage, Tree }
+import random
+
+data Point { x: F64, y: F64 }
+
+fn euclidean(a: Point, b: Point) -> F64 { ((a.x - b.x).powi(2) + (a.y - b.y).powi(2)).sqrt() }
+
+fn confirm(holds: Bool, what: Str) {
+  if not holds { panic("expected {what}") }
+}
+
+fn path_length(tree: Tree, points: [Point]) -> F64 {
+  leaves = tree.leaves()
+  var total = 0.0
+  for at in 1..leaves.size {
+    total += euclidean(points[leaves[at - 1]], points[leaves[at]])
+  }
+
+  total
+}
+
+// Points in four squares that are far apart. Each item's square is its position modulo 4.
+fn four_squares(count: Size) -> List<Point> {
+  var rng = random.new(1)
+  List.filled_by(count, at => Point {
+    x: F64(at % 2) * 100.0 + rng.float(),
+    y: F64(at / 2 % 2) * 100.0 + rng.float(),
+  })
+}
+
+fn finds_the_squares(count: Size, linkage: Linkage) {
+  points = four_squares(count)
+  var tree = mergetrees.build(points, linkage, euclidean)
+  squares = List<Size>.filled_by(count, at => at % 4)
+  confirm(tree.cut_at_largest_gap().labels == squares, "the largest gap to find the squares")
+
+  before = path_length(tree, points)
+  tree.order_leaves(points, euclidean)
+  confirm(path_length(tree, points) < before, "ordering to shorten the path")
+  confirm(tree.cut_into(4).labels == squares, "ordering to keep the squares")
+}
+
+// Each item joins all of the later ones, so the chain and the tree are both as long as can be.
+fn handles_a_deep_tree(count: Size) {
+  items = List<Size>.filled_by(count, at => at)
+  var tree = mergetrees.build(items, :complete, (earlier, _) => F64(count - earlier))
+  confirm(tree.joins.all(join => join.left is :leaf(_)), "each join to add one item")
+  confirm(tree.cut_into(2).labels.count(label => label == 0) == 1, "the first item to join last")
+
+  tree.order_leaves(items, (a, b) => F64(b - a))
+  confirm(tree.leaves() == items, "the items in order")
+}
+
+fn main() {
+  for linkage in Linkage.all { finds_the_squares(3000, linkage) }
+  handles_a_deep_tree(3000)
+}
