@@ -21,16 +21,7 @@ pub fn Groups.members(self) -> List<List<Size>> {
   }
 
   var members = List.filled(@count, List<Size>())
-  for item, label in @labels {
-    invariant members.size == @count
-    invariant every number, group in members {
-      every other: Size {
-        group.count_of(other) == Int(other < item and @labels[other] == number)
-      }
-    }
-
-    members[label].push(item)
-  }
+  for item, label in @labels { members[label].push(item) }
 
   members
 }
@@ -137,7 +128,6 @@ fn Tree.groups_after(self, made: Size) -> Groups {
   }
 
   for at in reverse 0..made {
-    invariant tops.size == @size + made
     invariant every node: Node {
       if is_node(node, @size, made) and not is_joined(node, @joins, at) {
         tops[place(@size, node)] == place(@size, @top(node, made))

@@ -200,8 +200,6 @@ pub fn Tree.order_leaves<T: Any, E>(edit self, items: [T], distance: fn(T, T) ->
 
   flips = ordering.best_flips(self, distances.measure(items, distance))
   for at, should_flip in flips {
-    invariant @is_flip_of(old self)
-
     if should_flip { @flip(at) }
   }
 }

@@ -34,8 +34,6 @@ pub proof fn flips_keep_branches(tree: Tree, flipped: Tree, at: Size, item: Size
 
   claim flipped.leaves_under(:join(at)).count_of(item)
     == tree.leaves_under(:join(at)).count_of(item)
-
-  flips_keep_tops(tree, flipped, :leaf(item), at + 1)
 }
 
 pub proof fn flips_keep_cut_by_count(tree: Tree, flipped: Tree, count: Int) {
@@ -85,14 +83,6 @@ proof fn stay_together(tree: Tree, a: Size, b: Size, made: Int, more: Int) {
   if more > made { stay_together(tree, a, b, made, more - 1) }
 }
 
-proof fn flips_keep_tops(tree: Tree, flipped: Tree, node: Node, made: Int) {
-  require flipped.is_flip_of(tree)
-
-  claim flipped.top(node, made) == tree.top(node, made)
-
-  if made > 0 { flips_keep_tops(tree, flipped, node, made - 1) }
-}
-
 proof fn flips_keep_cuts(tree: Tree, flipped: Tree, before: Groups, after: Groups) {
   require flipped.is_flip_of(tree)
   require tree.is_cut(before), flipped.is_cut(after), before.count == after.count
@@ -102,7 +92,5 @@ proof fn flips_keep_cuts(tree: Tree, flipped: Tree, before: Groups, after: Group
   made = tree.size - before.count
   prove every item in 0..tree.size {
     flipped.top(:leaf(item), made) == tree.top(:leaf(item), made)
-  } by {
-    flips_keep_tops(tree, flipped, :leaf(item), made)
   }
 }

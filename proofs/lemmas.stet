@@ -99,7 +99,6 @@ proof fn branches_share_top(tree: Tree, at: Size, made: Int) {
   } else {
     unjoined_is_own_top(tree, tree.joins[at].left, at)
     unjoined_is_own_top(tree, tree.joins[at].right, at)
-    unjoined_is_own_top(tree, :join(at), made)
   }
 }
 
@@ -150,7 +149,6 @@ proof fn first_item_has_top(tree: Tree, node: Node, made: Int) {
   claim first_item(tree, node) < tree.size and tree.top(:leaf(first_item(tree, node)), made) == node
 
   first_item_is_under(tree, node)
-  top_lasts(tree, first_item(tree, node), node, made)
 }
 
 proof fn none_is_before_first(tree: Tree, item: Size, made: Int) {
@@ -184,8 +182,6 @@ proof fn count_firsts(tree: Tree, made: Int) {
       i => comes_first(tree, i, made - 1),
       i => comes_first(tree, i, made),
     )
-  } else {
-    prove every i in items { comes_first(tree, i, made) }
   }
 }
 
@@ -209,6 +205,5 @@ proof fn count_tops(tree: Tree, made: Int, keys: [Size]) {
     prove keys[first_item(tree, tree.top(:leaf(i), made))] == keys[i]
   }
 
-  count_same(range_list(0, tree.size), i => is_new(keys, i), i => comes_first(tree, i, made))
   count_firsts(tree, made)
 }

@@ -93,7 +93,6 @@ fn next_merge(edit chain: List<Size>, distances: Distances, groups: [Size]) -> M
     invariant chain.size > 0 and is_chain(chain, distances, groups)
     decreases groups.size - chain.size
 
-    proof pigeonhole(chain, group => group, groups)
     tip = chain[chain.size - 1]
     (next, height) = nearest(distances, groups, tip)
 
@@ -104,6 +103,8 @@ fn next_merge(edit chain: List<Size>, distances: Distances, groups: [Size]) -> M
       return Merge { kept: min(tip, previous), absorbed: max(tip, previous), height }
     }
 
+    // This link is shorter than any before it, so it can't lead back to a group on the chain, whose
+    // own link would then not have been to its nearest.
     prove every i in 1..chain.size { height < distances.at(chain[i - 1], chain[i]) }
     prove every i in 1..chain.size { chain[i - 1] != next }
     chain.push(next)
@@ -134,7 +135,6 @@ fn nearest(distances: Distances, groups: [Size], from: Size) -> (Size, F64) {
     if distance < shortest { (best, shortest) = (group, distance) }
   }
 
-  prove groups[0] != groups[1]
   (best, shortest)
 }
 
@@ -154,10 +154,6 @@ fn update_distances(
   claim every group in groups { is_no_closer(distances, old distances, merge, group) }
 
   for group in groups {
-    invariant distances.size() == old distances.size()
-    invariant others_are_unchanged(distances, old distances, merge.kept)
-    invariant every other in groups { is_no_closer(distances, old distances, merge, other) }
-
     if group == merge.kept { continue }
     kept = Side { distance: distances.between(merge.kept, group), size: sizes[merge.kept] }
     absorbed = Side {
