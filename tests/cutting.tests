@@ -112,3 +112,8 @@ fn plain_groups(tree: Tree, made: Size) -> List<List<Size>> {
 
   groups.sorted()
 }
+
+expect "{mergetrees.BadCut.height_is_nan}" == "can't cut a tree at a height of NaN"
+
+expect "{mergetrees.BadCut.count_out_of_range(6)}"
+  == "can't cut these items into 6 groups, with none empty"
