@@ -17,3 +17,16 @@
 5. Each join is of the two closest groups, and its height is the distance between them.
 6. A cut gives what was asked for: that many groups, or the groups as they are at that height.
 7. Once the leaves are ordered, no flips could bring neighbors closer in total.
+
+## Other rules that a user would notice
+- Where several pairs of groups are equally close, any of them may be joined first. The same items
+  in the same order always give the same tree, but another order may give another.
+- In a new tree, each join's left branch is the one with the earliest item.
+- A count that falls among joins of one height makes those that come first in `joins`.
+- Of gaps that are equally wide, the highest is cut, which gives the fewest groups.
+- Heights and gaps are compared exactly, with no allowance for rounding.
+- A height below every join, even a negative one, gives each item its own group.
+- Ordering never flips the root, since a mirror image is no better, and it leaves alone an order
+  that can't be improved.
+- Ward linkage accepts distances that aren't Euclidean, and applies the same formula to them.
+- No items give an empty tree, which has no root and no groups.
