@@ -26,8 +26,10 @@ fn kilometers(a: City, b: City) -> F64 {
   2.0 * earth_radius_km * (north * north + narrowing * east * east).sqrt().asin()
 }
 
-// Prints a branch. Its first line starts with `lead`, and the rest with `indent`.
+// Prints a branch. Its first line starts with `lead`, and the rest with `indent`. A tree can be as
+// deep as it has items, so walk a large one with a list of pending nodes instead.
 fn draw(tree: Tree, node: Node, lead: Str, indent: Str) {
+  // allow(may-not-terminate): each call goes down a level, in a tree of only nine cities.
   match node {
     :leaf(item) => Console.print("{lead}{cities[item].name}")
     :join(at) => {
