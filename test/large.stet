@@ -1,6 +1,6 @@
 // Builds, cuts and orders trees that are too large for the tests, both bushy and deep.
 
-import mergetrees { Linkage, Tree }
+import mergetrees { Linkage, Node, Tree }
 import random
 
 data Point { x: F64, y: F64 }
@@ -30,9 +30,46 @@ fn four_squares(count: Size) -> List<Point> {
   })
 }
 
+fn center(group: [Point]) -> Point {
+  Point {
+    x: group.sum(point => point.x) / F64(group.size),
+    y: group.sum(point => point.y) / F64(group.size),
+  }
+}
+
+// The distance between two groups, worked out from their points.
+fn by_definition(linkage: Linkage, a: [Point], b: [Point]) -> F64 {
+  pair_count = F64(a.size * b.size)
+  match linkage {
+    :complete => a.flat_map(p => b.map(q => euclidean(p, q))).max() else panic("a group is empty")
+    :average => a.sum(p => b.sum(q => euclidean(p, q))) / pair_count
+    :ward => euclidean(center(a), center(b)) * (2.0 * pair_count / F64(a.size + b.size)).sqrt()
+  }
+}
+
+// Heights rise, so it's enough to measure two groups when the first of them is joined.
+fn confirm_closest_are_joined(tree: Tree, points: [Point], linkage: Linkage) {
+  var groups = Map<Node, List<Point>>()
+  for item, point in points { groups[:leaf(item)] = [point] }
+  for at, join in tree.joins {
+    tolerance = join.height * 1e-9
+    left = groups.swap_remove(join.left) else panic("a branch isn't a group")
+    right = groups.swap_remove(join.right) else panic("a branch isn't a group")
+    height = by_definition(linkage, left, right)
+    confirm(join.height.is_near(height, tolerance), "each join to be at its groups' distance")
+    for _, other in groups {
+      nearer = min(by_definition(linkage, left, other), by_definition(linkage, right, other))
+      confirm(nearer >= join.height - tolerance, "each join to be of the closest groups")
+    }
+
+    groups[:join(at)] = left + right
+  }
+}
+
 fn finds_the_squares(count: Size, linkage: Linkage) {
   points = four_squares(count)
   var tree = mergetrees.build(points, linkage, euclidean)
+  confirm_closest_are_joined(tree, points, linkage)
   squares = List<Size>.filled_by(count, at => at % 4)
   confirm(tree.cut_at_largest_gap().labels == squares, "the largest gap to find the squares")
 

@@ -1,6 +1,7 @@
 import mergetrees { BadDistance, Join, Linkage, Overflow, Tree }
 import ./samples {
-  Count, Point, arbitrary_table, euclidean, from_table, grid_points, on_line, positions,
+  Count, Fractions, Point, arbitrary_table, euclidean, fractional_table, from_table, grid_points,
+  on_line, positions,
 }
 
 test "a tree records each join's branches, height and size" {
@@ -56,7 +57,30 @@ test "points are joined as each linkage defines" (seed: Int, count: Count, linka
 }
 
 test "distances needn't come from any geometry" (seed: Int, count: Count, linkage: Linkage) {
-  table = arbitrary_table(seed, count, each(3, 1000))
+  expect_follows_definition(arbitrary_table(seed, count, each(3, 1000)), linkage)
+}
+
+test "distances needn't be whole numbers" (seed: Int, count: Count, linkage: Linkage) {
+  table = fractional_table(seed, count, each(Fractions.all))
+  expect_follows_definition(table, linkage)
+}
+
+test "large groups are joined as each linkage defines" {
+  table = each(arbitrary_table(1, 120, 3), fractional_table(2, 120, :small))
+  expect_follows_definition(table, each(Linkage.all))
+}
+
+test "a group that grows an item at a time is weighed by its whole size" {
+  table = positions(100).map(a => positions(100).map(b => {
+    if a == b { 0.0 } else { 1.5.powi(max(a, b) - 100) * (1.0 + F64(min(a, b)) / 1000.0) }
+  }))
+
+  linkage = each(Linkage.all)
+  expect from_table(table, linkage).joins.all(join => join.right is :leaf(_))
+  expect_follows_definition(table, linkage)
+}
+
+fn expect_follows_definition(table: [List<F64>], linkage: Linkage) {
   expect_closest_are_joined(
     from_table(table, linkage),
     (a, b) => by_definition(table, linkage, a, b),
@@ -66,21 +90,25 @@ test "distances needn't come from any geometry" (seed: Int, count: Count, linkag
 // Replays the joins on plain lists of items, and compares each with every other that was possible.
 // Where distances tie, any of the closest pairs will do.
 fn expect_closest_are_joined(tree: Tree, distance: fn([Size], [Size]) -> F64) {
-  tolerance = 1e-6
   var groups = positions(tree.size).map(item => List<Size>.filled(1, item))
   for at, join in tree.joins {
+    tolerance = join.height * 1e-11
     left = tree.leaves_under(join.left)
     right = tree.leaves_under(join.right)
     expect groups.has(left) and groups.has(right) and left != right
+    expect left.min() == (left + right).min()
     expect join.size == left.size + right.size
     expect join.height.is_near(distance(left, right), tolerance)
     expect join.height >= tree.height(join.left) and join.height >= tree.height(join.right)
     expect at == 0 or join.height >= tree.joins[at - 1].height
-    for i, a in groups {
-      expect groups[..i].all(b => distance(a, b) >= join.height - tolerance)
+
+    // Heights rise, so it's enough to measure two groups when the first of them is joined.
+    groups.retain(group => group != left and group != right)
+    for other in groups {
+      expect distance(left, other) >= join.height - tolerance
+      expect distance(right, other) >= join.height - tolerance
     }
 
-    groups.retain(group => group != left and group != right)
     groups.push(left + right)
   }
 

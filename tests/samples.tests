@@ -21,10 +21,32 @@ pub fn grid_points(seed: Int, count: Size, width: Size) -> List<Point> {
 
 // A symmetric table of whole numbers below `limit`, which needn't obey the triangle inequality.
 pub fn arbitrary_table(seed: Int, count: Size, limit: Size) -> List<List<F64>> {
-  var rng = random.new(seed), table = List.filled(count, List.filled(count, 0.0))
+  var rng = random.new(seed)
+  symmetric_table(count, () => F64(rng.below(limit)))
+}
+
+// Kinds of distance that aren't whole numbers, so that their sums round.
+// - tenths: many sums tie, or would but for rounding.
+// - small: all are below 0.01, as with one minus a high correlation.
+// - nearly_equal: they only differ from the ninth digit on.
+// - mixed: they're spread from about 1e-18 to 1e18.
+pub type Fractions = tenths | small | nearly_equal | mixed
+
+pub fn fractional_table(seed: Int, count: Size, kind: Fractions) -> List<List<F64>> {
+  var rng = random.new(seed)
+  symmetric_table(count, () => match kind {
+    :tenths => F64(1 + rng.below(7)) / 10.0
+    :small => rng.float() / 100.0
+    :nearly_equal => 1.0 + rng.float() * 1e-8
+    :mixed => F64.ldexp(rng.float(), rng.below(121) - 60)
+  })
+}
+
+fn symmetric_table(count: Size, next_distance: fn() -> F64) -> List<List<F64>> {
+  var table = List.filled(count, List.filled(count, 0.0))
   for a in 0..count {
     for b in 0..a {
-      distance = F64(rng.below(limit))
+      distance = next_distance()
       table[a][b] = distance
       table[b][a] = distance
     }
