@@ -66,6 +66,15 @@ fn confirm_closest_are_joined(tree: Tree, points: [Point], linkage: Linkage) {
   }
 }
 
+fn confirm_no_flip_helps(take tree: Tree, points: [Point]) {
+  length = path_length(tree, points)
+  for at in 0..tree.joins.size {
+    tree.flip(at)
+    confirm(path_length(tree, points) >= length * (1.0 - 1e-12), "no flip to shorten the path")
+    tree.flip(at)
+  }
+}
+
 fn finds_the_squares(count: Size, linkage: Linkage) {
   points = four_squares(count)
   var tree = mergetrees.build(points, linkage, euclidean)
@@ -77,6 +86,7 @@ fn finds_the_squares(count: Size, linkage: Linkage) {
   tree.order_leaves(points, euclidean)
   confirm(path_length(tree, points) < before, "ordering to shorten the path")
   confirm(tree.cut_into(4).labels == squares, "ordering to keep the squares")
+  confirm_no_flip_helps(tree, points)
 }
 
 // Each item joins all of the later ones, so the chain and the tree are both as long as can be.

@@ -1,7 +1,9 @@
 import mergetrees { BadDistance, Linkage, Node, Overflow, Tree }
 import random
 import ./flipping { expect_same_groups }
-import ./samples { apart, arbitrary_table, from_table, on_line, positions }
+import ./samples {
+  Count, Fractions, apart, arbitrary_table, fractional_table, from_table, on_line, positions,
+}
 
 type Few = Int where 0 <= it <= 9
 
@@ -29,6 +31,41 @@ test "a tree of several batches is as cheap as a plain search finds" {
   original = from_table(table, each(Linkage.complete, :ward))
   cheapest = cheapest_orders(original, :join(88), table).values().min()
   expect cost(table, ordered(original, table).leaves()) == cheapest
+}
+
+test "no choice of flips is cheaper by more than rounding" (
+  seed: Int,
+  size: Few,
+  linkage: Linkage,
+) {
+  table = fractional_table(seed, size, each(Fractions.all))
+  built = from_table(each(table, arbitrary_table(seed ^ 1, size, 50)), linkage)
+  original = flipped_at_random(built, seed)
+  tree = ordered(original, table)
+  expect_same_groups(tree, original)
+  root = original.root() else return
+  expect_as_cheap(tree, table, all_orders(original, root).map(order => cost(table, order)))
+}
+
+test "a tree of several batches is as cheap with distances that aren't whole numbers" {
+  table = fractional_table(3, 70, each(Fractions.all))
+  original = flipped_at_random(from_table(table, :ward), 3)
+  costs = cheapest_orders(original, :join(68), table).values()
+  expect_as_cheap(ordered(original, table), table, costs)
+}
+
+test "scaling the distances doesn't change the order" (seed: Int, size: Count, linkage: Linkage) {
+  table = arbitrary_table(seed, size, 1000)
+  factor = F64.ldexp(1.0, each(-1074, -900, -20, 900))
+  scaled = table.map(row => row.map(distance => distance * factor))
+  original = from_table(table, linkage)
+  expect ordered(original, scaled).joins == ordered(original, table).joins
+}
+
+test "ordering never flips the root" (seed: Int, size: Count, linkage: Linkage) {
+  table = fractional_table(seed, size, :tenths)
+  original = flipped_at_random(from_table(table, linkage), seed)
+  expect ordered(original, table).joins.last() == original.joins.last()
 }
 
 test "an order that can't be improved is left alone" (seed: Int, size: Few, linkage: Linkage) {
@@ -60,6 +97,22 @@ test "an overflow in an order that isn't chosen does no harm" {
 fn ordered(take tree: Tree, table: [List<F64>]) -> Tree {
   tree.order_leaves(positions(table.size), (a, b) => table[a][b])
   tree
+}
+
+fn flipped_at_random(take tree: Tree, seed: Int) -> Tree {
+  var rng = random.new(seed)
+  for at in 0..tree.joins.size {
+    if rng.below(2) == 1 { tree.flip(at) }
+  }
+
+  tree
+}
+
+// Allows for each addition to round, both in the search and here.
+fn expect_as_cheap(tree: Tree, table: [List<F64>], costs: [F64]) {
+  cheapest = costs.min() else panic("a tree with a root has an order")
+  rounding = cheapest * F64(2 * tree.size) * F64.epsilon()
+  expect cost(table, tree.leaves()).is_near(cheapest, rounding)
 }
 
 fn cost(table: [List<F64>], order: [Size]) -> F64 {
