@@ -7,7 +7,8 @@
 - **What is a Ward join's height?** Programs differ. We take plain distances, not squared ones, and
   give heights in the same units, so two single items join at the distance between them.
 - **How alike is "as alike as possible"?** We take it to mean that no other choice of flips has a
-  smaller sum of distances between neighboring leaves.
+  smaller sum of distances between neighboring leaves. The search adds in F64, so with n items it
+  can miss a saving of up to about n × 2e-16 of the total. Adding exactly would be far slower.
 
 ## Rules that must always hold
 1. Every item is exactly one leaf.
@@ -16,7 +17,10 @@
 4. Flipping branches never changes which items belong together.
 5. Each join is of the two closest groups, and its height is the distance between them.
 6. A cut gives what was asked for: that many groups, or the groups as they are at that height.
-7. Once the leaves are ordered, no flips could bring neighbors closer in total.
+7. Once the leaves are ordered, no flips could bring neighbors closer in total, beyond the rounding
+   of that total.
+8. Ordering only moves leaves if that makes the exact total smaller, so it leaves alone an order
+   that can't be improved. Ordering again by the same distances changes nothing.
 
 ## Other rules that a user would notice
 - Where several pairs of groups are equally close, any of them may be joined first. The same items
@@ -26,7 +30,6 @@
 - Of gaps that are equally wide, the highest is cut, which gives the fewest groups.
 - Heights and gaps are compared exactly, with no allowance for rounding.
 - A height below every join, even a negative one, gives each item its own group.
-- Ordering never flips the root, since a mirror image is no better, and it leaves alone an order
-  that can't be improved.
+- Ordering never flips the root, since a mirror image is no better.
 - Ward linkage accepts distances that aren't Euclidean, and applies the same formula to them.
 - No items give an empty tree, which has no root and no groups.

@@ -93,7 +93,8 @@ proved for any.
 - That each join is of the two closest groups, at the height that its linkage defines. The tests
   work each one out again from the items, with ties and with distances that come from no geometry.
 - That no flips beat the order that's found. The tests try every order of trees with up to 9 leaves,
-  and use a slower search on trees with 90. Orders whose sums differ only by rounding may swap.
+  and use a slower search on trees with 90. The search can miss a saving that's within rounding.
+- That leaves only move if their exact sum gets smaller, and that ordering again changes nothing.
 - The left-to-right order of `leaves()`, how groups are numbered, and when `build` and
   `order_leaves` fail.
 - That valid calls don't panic. Indexes and sums that aren't proved are checked as the code runs.

@@ -186,7 +186,9 @@ pub fn Tree.flip(edit self, at: Size) {
   @joins[at] = Join { ..join, left: join.right, right: join.left }
 }
 
-// Flips branches so that the distances between neighboring leaves add up to as little as they can.
+// Flips branches so that the distances between neighboring leaves add up to as little as they can,
+// to within rounding. Leaves only move if that makes the sum smaller, and ordering again by the
+// same distances changes nothing.
 //
 // `items` are those that the tree was built from, in the same order. `distance` is called as it is
 // by `build`, and needn't be the same function. For n items, this takes up to O(n³) time and about

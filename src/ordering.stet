@@ -6,7 +6,12 @@
 // from the root's best pair, to see which flips gave it.
 //
 // Leaves are named here by their places in the present order, so that each branch is a range.
+//
+// Costs are rounded, and two things keep that from moving leaves for no gain. Each cost is added up
+// the same way however the tree is flipped, so a second search agrees with the first. And the order
+// that's found is only taken if its exact sum is smaller than the present one's.
 
+import math { ExactSum }
 import ../mergetrees { Node, Tree }
 import ./chain { Overflow }
 import ./distances { Distances }
@@ -42,6 +47,8 @@ fn Branch.halves(self) -> List<Range> {
 // A join's two branches.
 data Fork { left: Branch, right: Branch }
 
+fn Fork.swapped(self) -> Fork { Fork { left: @right, right: @left } }
+
 type Search {
   // The item at each place.
   leaves: List<Size>,
@@ -59,18 +66,25 @@ pub fn best_flips(tree: Tree, take distances: Distances) -> List<Bool> fails Ove
   forks = forks_of(tree)
   costs = List.filled_by(tree.size, _ => List.filled(tree.size, 0.0))
   var search = Search { leaves: tree.leaves(), distances, costs }
-  for fork in forks { search.find_costs(fork) }
+  for fork in forks {
+    search.find_costs(if search.adds_from_left(fork) { fork } else { fork.swapped() })
+  }
 
   // The leaves that each join's order has to start and end with. A join's are set before it's
   // reached, since the join above it comes later in the list.
   var ends = List<(Size, Size)>.filled(forks.size, (0, 0))
   ends[forks.size - 1] = search.best_ends(forks[forks.size - 1])
+
+  // Any two neighbors meet at the seam of one join, so an order's sum is that of its seams.
+  var saved = ExactSum.new()
   for at, fork in reverse forks {
     (first, last) = ends[at]
     is_flipped = first > last
     (outer_left, outer_right) = (min(first, last), max(first, last))
     (inner_left, inner_right) = search.best_seam(fork, outer_left, outer_right)
     flips[at] = is_flipped
+    saved.add(search.distance(fork.left.end - 1, fork.right.start))
+    saved.add(-search.distance(inner_left, inner_right))
     if tree.joins[at].left is :join(below) {
       ends[below] = if is_flipped { (inner_left, outer_left) } else { (outer_left, inner_left) }
     }
@@ -80,7 +94,7 @@ pub fn best_flips(tree: Tree, take distances: Distances) -> List<Bool> fails Ove
     }
   }
 
-  flips
+  if saved.value() > 0.0 { flips } else { List.filled(flips.size, false) }
 }
 
 // Returns where each join's leaves are in the present order.
@@ -106,6 +120,15 @@ fn branch_at(tree: Tree, node: Node, start: Size) -> Branch {
 }
 
 fn Search.distance(self, a: Size, b: Size) -> F64 { @distances.between(@leaves[a], @leaves[b]) }
+
+// A join's costs are added up starting from the branch that has its earliest item.
+fn Search.adds_from_left(self, fork: Fork) -> Bool {
+  @earliest_item(fork.left) < @earliest_item(fork.right)
+}
+
+fn Search.earliest_item(self, branch: Branch) -> Size {
+  @leaves[branch.start..branch.end].min() else panic("a branch has a leaf")
+}
 
 // Fills in the cost for each leaf of the left branch with each leaf of the right one. Such an order
 // crosses the left branch, steps over the seam and crosses the right branch.
@@ -190,11 +213,14 @@ fn Search.best_ends(self, root: Fork) -> (Size, Size) fails Overflow {
 fn Search.best_seam(self, fork: Fork, outer_left: Size, outer_right: Size) -> (Size, Size) {
   exits = fork.left.opposite(outer_left)
   entries = fork.right.opposite(outer_right)
+  from_left = @adds_from_left(fork)
   for exit in reverse exits.start..exits.end {
     for entry in entries.start..entries.end {
       // These are the sums that find_costs made, in the same order, so one of them is exactly
       // equal.
-      cost = @costs[outer_left][exit] + @distance(exit, entry) + @costs[outer_right][entry]
+      (left, right) = (@costs[outer_left][exit], @costs[outer_right][entry])
+      seam = @distance(exit, entry)
+      cost = if from_left { left + seam + right } else { right + seam + left }
       if cost == @costs[outer_left][outer_right] { return (exit, entry) }
     }
   }

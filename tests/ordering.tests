@@ -1,3 +1,4 @@
+import math
 import mergetrees { BadDistance, Linkage, Node, Overflow, Tree }
 import random
 import ./flipping { expect_same_groups }
@@ -74,6 +75,56 @@ test "an order that can't be improved is left alone" (seed: Int, size: Few, link
   expect ordered(once, table).joins == once.joins
 }
 
+test "two orders that both add up to 1.1 don't take turns" {
+  to_later: List<List<F64>> = [
+    [0.1, 0.6, 0.4, 0.1, 0.2, 0.7],
+    [0.3, 0.6, 0.1, 0.6, 0.5],
+    [0.1, 0.7, 0.4, 0.4],
+    [0.4, 0.7, 0.5],
+    [0.3, 0.7],
+    [0.2],
+  ]
+
+  var tree = mergetrees.build(positions(7), :average, (a, b) => to_later[a][b - a - 1])
+  for _ in 0..3 {
+    tree.order_leaves(positions(7), (a, b) => to_later[a][b - a - 1])
+    expect tree.leaves() == [3, 2, 1, 0, 4, 5, 6]
+  }
+}
+
+// Rounding only matters in about one of these trees in a hundred, so the next two tests try many.
+test "ordering again changes nothing" {
+  for seed in 0..1000 {
+    table = fractional_table(seed, 4 + seed % 13, :tenths)
+    once = ordered(flipped_at_random(from_table(table, :average), seed), table)
+    expect ordered(once, table).joins == once.joins
+  }
+}
+
+test "leaves only move if that makes their exact sum smaller" {
+  for seed in 0..150 {
+    table = fractional_table(seed, 7, :tenths)
+    var tree = from_table(table, :average)
+
+    // This is a Gray code, so the tree goes through each of its orders.
+    for step in 0..64 {
+      if step > 0 { tree.flip(u8(step).trailing_zeros()) }
+      after = ordered(tree, table)
+      saved = steps(table, tree.leaves()) + steps(table, after.leaves()).map(distance => -distance)
+      expect after.joins == tree.joins or math.exact_sum(saved) > 0.0
+    }
+  }
+}
+
+test "a saving is taken even if it's too small to show in the rounded total" {
+  // Only the pair in the middle is out of order, and the last item dwarfs what that costs.
+  points = [0.0, 3.0, 2.0, 8.0, 1e30]
+  var tree = on_line(points)
+  expect tree.leaves() == [0, 1, 2, 3, 4]
+  tree.order_leaves(points, apart)
+  expect tree.leaves() == [0, 2, 1, 3, 4]
+}
+
 test "a failure leaves the tree as it was" {
   points = [10.0, 0.0, 11.0, 3.0, 30.0]
   var tree = on_line(points)
@@ -119,6 +170,11 @@ fn cost(table: [List<F64>], order: [Size]) -> F64 {
   var total = 0.0
   for at in 1..order.size { total += table[order[at - 1]][order[at]] }
   total
+}
+
+// The distance from each leaf to the next.
+fn steps(table: [List<F64>], order: [Size]) -> List<F64> {
+  List.filled_by(order.size - 1, at => table[order[at]][order[at + 1]])
 }
 
 fn all_orders(tree: Tree, node: Node) -> List<List<Size>> {
