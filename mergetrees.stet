@@ -7,7 +7,7 @@ pub module
 
 part cuts, proofs/lemmas
 
-import ./src/chain { Merge }
+import ./src/chain { Merge, is_absorbed }
 import ./src/distances
 import ./src/linkage as linkages
 import ./src/ordering

@@ -2,10 +2,6 @@
 
 part of mergetrees
 
-spec fn is_absorbed(group: Int, merges: [Merge], made: Int) -> Bool {
-  any at in 0..min(made, merges.size) { merges[at].absorbed == group }
-}
-
 // The nodes that no join has yet are the tops of the groups that are left, one for each.
 spec fn are_tops(tops: [Node], merges: [Merge], joins: [Join]) -> Bool {
   (every group, top in tops {

@@ -4,11 +4,15 @@
 // groups that are each other's nearest. Joining those brings nothing closer to any other group, so
 // the rest of the chain still holds, and the whole hierarchy takes O(n²) time.
 
+part proofs/table
+
 import ./distances { Distance, Distances }
 import ./linkage { Linkage, Side, distance_to_union }
+import ./model { Group }
 
 // A group is named by its first item. In a merge, `kept` takes in `absorbed`, which comes later.
-pub data Merge { kept: Size, absorbed: Size, height: Distance }
+// `step` counts the merges that the chain found before this one.
+pub data Merge { kept: Size, absorbed: Size, height: Distance, step: Size }
 
 // A result that's worked out from the distances doesn't fit in an F64.
 pub data Overflow {}
@@ -37,6 +41,11 @@ fn follow_chain(take distances: Distances, linkage: Linkage) -> List<Merge> fail
     can_be_made(result, old distances.size()) and each_group_rises(result)
   }
 
+  claim if succeeds {
+    are_numbered(result) and are_mutually_nearest(old distances, linkage, result)
+  }
+
+  spec measured = distances
   size = distances.size()
   var groups = List<Size>.filled_by(size, item => item), sizes = List<Size>.filled(size, 1)
   var chain = List<Size>(), found = List<Merge>()
@@ -50,9 +59,15 @@ fn follow_chain(take distances: Distances, linkage: Linkage) -> List<Merge> fail
       if groups.has(merge.kept) { none_closer(distances, groups, merge.kept, merge.height) }
     }
 
+    invariant are_numbered(found) and sizes.size == size
+    invariant is_up_to_date(measured, linkage, found, groups, sizes, distances)
+    invariant are_mutually_nearest(measured, linkage, found)
     decreases groups.size
 
-    merge = next_merge(edit chain, distances, groups)
+    merge = next_merge(edit chain, distances, groups, found.size)
+    prove is_mutually_nearest(measured, linkage, found, found.size, merge)
+    proof merges_stay_mutual(measured, linkage, found, merge)
+    spec sizes_before = sizes
     spec before = distances
     spec groups_before = groups
     groups.remove(groups.find(merge.absorbed) else panic("the chain only has current groups"))
@@ -70,6 +85,10 @@ fn follow_chain(take distances: Distances, linkage: Linkage) -> List<Merge> fail
 
     prove none_closer(distances, groups, merge.kept, merge.height)
     sizes[merge.kept] += sizes[merge.absorbed]
+    proof table_stays_up_to_date(
+      measured, linkage, found, merge, groups_before, sizes_before, before, groups, sizes,
+      distances,
+    )
     found.push(merge)
   }
 
@@ -77,12 +96,12 @@ fn follow_chain(take distances: Distances, linkage: Linkage) -> List<Merge> fail
 }
 
 // Extends the chain until it ends in two groups that are each other's nearest, and takes them off.
-fn next_merge(edit chain: List<Size>, distances: Distances, groups: [Size]) -> Merge {
+fn next_merge(edit chain: List<Size>, distances: Distances, groups: [Size], step: Size) -> Merge {
   proved require groups.size > 1 and are_groups(groups, distances.size())
   proved require is_chain(chain, distances, groups)
 
   claim result.kept < result.absorbed and groups.has(result.kept) and groups.has(result.absorbed)
-  claim result.height == distances.at(result.kept, result.absorbed)
+  claim result.height == distances.at(result.kept, result.absorbed) and result.step == step
   claim none_closer(distances, groups, result.kept, result.height)
   claim none_closer(distances, groups, result.absorbed, result.height)
   claim is_chain(chain, distances, groups)
@@ -100,7 +119,7 @@ fn next_merge(edit chain: List<Size>, distances: Distances, groups: [Size]) -> M
     if chain.size > 1 and distances.between(chain[chain.size - 2], tip) <= height {
       previous = chain[chain.size - 2]
       chain.truncate(chain.size - 2)
-      return Merge { kept: min(tip, previous), absorbed: max(tip, previous), height }
+      return Merge { kept: min(tip, previous), absorbed: max(tip, previous), height, step }
     }
 
     // This link is shorter than any before it, so it can't lead back to a group on the chain, whose
@@ -152,8 +171,23 @@ fn update_distances(
   claim distances.size() == old distances.size()
   claim others_are_unchanged(distances, old distances, merge.kept)
   claim every group in groups { is_no_closer(distances, old distances, merge, group) }
+  claim if succeeds {
+    every group in groups {
+      is_combined(distances, old distances, sizes, merge, linkage, group)
+    }
+  }
 
-  for group in groups {
+  for at, group in groups {
+    invariant distances.size() == old distances.size()
+    invariant others_are_unchanged(distances, old distances, merge.kept)
+    invariant every i in 0..at {
+      is_combined(distances, old distances, sizes, merge, linkage, groups[i])
+    }
+
+    invariant every i in at..groups.size {
+      identical(distances.at(merge.kept, groups[i]), (old distances).at(merge.kept, groups[i]))
+    }
+
     if group == merge.kept { continue }
     kept = Side { distance: distances.between(merge.kept, group), size: sizes[merge.kept] }
     absorbed = Side {
@@ -178,6 +212,59 @@ pub spec fn are_rising(merges: [Merge]) -> Bool {
   every j in 0..merges.size {
     every i in 0..j { merges[i].height <= merges[j].height }
   }
+}
+
+pub spec fn is_absorbed(group: Int, merges: [Merge], made: Int) -> Bool {
+  any at in 0..min(made, merges.size) { merges[at].absorbed == group }
+}
+
+// The group that has this name once the first `made` merges have been made.
+pub spec fn group_of(merges: [Merge], made: Int, name: Int) -> Group {
+  if not (0 < made <= merges.size) { return :item(name) }
+  merge = merges[made - 1]
+  before = group_of(merges, made - 1, name)
+  if merge.kept != name { return before }
+  :union(before, group_of(merges, made - 1, merge.absorbed), merge.height, merge.step)
+}
+
+pub spec fn apart_after(
+  measured: Distances,
+  linkage: Linkage,
+  merges: [Merge],
+  made: Int,
+  a: Int,
+  b: Int,
+) -> F64 {
+  model.apart(measured, linkage, group_of(merges, made, a), group_of(merges, made, b))
+}
+
+spec fn are_numbered(found: [Merge]) -> Bool {
+  every at, merge in found { merge.step == at }
+}
+
+spec fn are_mutually_nearest(measured: Distances, linkage: Linkage, found: [Merge]) -> Bool {
+  opaque
+
+  every at, merge in found { is_mutually_nearest(measured, linkage, found, at, merge) }
+}
+
+// The merge is at its groups' distance, and no other group is nearer to either of them.
+spec fn is_mutually_nearest(
+  measured: Distances,
+  linkage: Linkage,
+  found: [Merge],
+  made: Int,
+  merge: Merge,
+) -> Bool {
+  merge.height == apart_after(measured, linkage, found, made, merge.kept, merge.absorbed)
+    and every other in 0..measured.size() {
+      if not is_absorbed(other, found, made) {
+        (other == merge.kept
+            or merge.height <= apart_after(measured, linkage, found, made, merge.kept, other))
+          and (other == merge.absorbed
+            or merge.height <= apart_after(measured, linkage, found, made, merge.absorbed, other))
+      }
+    }
 }
 
 // No merge is lower than one that it builds on.
@@ -232,4 +319,29 @@ spec fn others_are_unchanged(after: Distances, before: Distances, changed: Int) 
 spec fn is_no_closer(after: Distances, before: Distances, merge: Merge, group: Int) -> Bool {
   after.at(merge.kept, group) >= before.at(merge.kept, group)
     or after.at(merge.kept, group) >= before.at(merge.absorbed, group)
+}
+
+// The union's distance to this group is what the linkage makes of its two sides' distances.
+spec fn is_combined(
+  after: Distances,
+  before: Distances,
+  sizes: [Size],
+  merge: Merge,
+  linkage: Linkage,
+  group: Size,
+) -> Bool {
+  group == merge.kept
+    or (merge.kept < sizes.size
+      and merge.absorbed < sizes.size
+      and group < sizes.size
+      and identical(
+        after.at(merge.kept, group),
+        distance_to_union(
+          linkage,
+          Side { distance: before.at(merge.kept, group), size: sizes[merge.kept] },
+          Side { distance: before.at(merge.absorbed, group), size: sizes[merge.absorbed] },
+          merge.height,
+          sizes[group],
+        ),
+      ))
 }

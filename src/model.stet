@@ -1,0 +1,46 @@
+// A plain, slow account of how far apart two groups are, for claims to compare the code with. It
+// keeps no table, and works each distance out again from those between the items.
+
+import ./distances { Distances }
+import ./linkage { Linkage, Side, distance_to_union }
+
+// A union has its two parts, the height that they were joined at, and the step that joined them.
+pub spec type Group = item(Int) | union(Group, Group, F64, Int)
+
+pub spec fn Group.size(self) -> Int {
+  claim result >= 1
+
+  match self {
+    :item(_) => 1
+    :union(left, right, _, _) => left.size() + right.size()
+  }
+}
+
+// Single items are there before the first step.
+pub spec fn Group.step(self) -> Int {
+  match self {
+    :item(_) => -1
+    :union(_, _, _, step) => max(step, 0)
+  }
+}
+
+// Splits one group into its parts, and combines their distances to the other. Splitting either
+// gives the same answer but for rounding, and the code rounds as if it split the newer one.
+pub spec fn apart(measured: Distances, linkage: Linkage, a: Group, b: Group) -> F64 {
+  decreases a.size() + b.size()
+
+  (newer, other) = if a.step() >= b.step() { (a, b) } else { (b, a) }
+  match newer {
+    :item(first) => if other is :item(second) { measured.at(first, second) } else { 0.0 }
+    :union(left, right, height, _) => distance_to_union(
+      linkage,
+      Side { distance: apart(measured, linkage, left, other), size: weight(left) },
+      Side { distance: apart(measured, linkage, right, other), size: weight(right) },
+      height,
+      weight(other),
+    )
+  }
+}
+
+// A proof's groups can have more items than any list could, but code takes a Size.
+pub spec fn weight(group: Group) -> Size { min(group.size(), 1 << 56) }
