@@ -79,7 +79,7 @@ fn assemble(size: Size, merges: [Merge]) -> Tree {
     tops[merge.kept] = :join(at)
   }
 
-  proof only_first_is_left(merges, size)
+  proof chain.only_first_is_left(merges, size)
   prove if size > 1 {
     not is_joined(:join(size - 2), joins, joins.size) and tops[0] == :join(size - 2)
   }

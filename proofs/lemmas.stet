@@ -21,16 +21,6 @@ spec fn are_tops(tops: [Node], merges: [Merge], joins: [Join]) -> Bool {
     }
 }
 
-proof fn only_first_is_left(merges: [Merge], size: Int) {
-  require size >= 0, merges.size == max(size - 1, 0), chain.can_be_made(merges, size)
-
-  claim every group in 1..size { is_absorbed(group, merges, merges.size) }
-
-  if size > 0 {
-    pigeonhole_in_range(merges, merge => merge.absorbed, 1, size)
-  }
-}
-
 // An item's top exists, and no join has taken it yet.
 proof fn top_is_standing(tree: Tree, item: Size, made: Int) {
   require item < tree.size, 0 <= made <= tree.joins.size

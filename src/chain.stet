@@ -4,7 +4,7 @@
 // groups that are each other's nearest. Joining those brings nothing closer to any other group, so
 // the rest of the chain still holds, and the whole hierarchy takes O(n²) time.
 
-part proofs/table
+part proofs/sorting, proofs/table
 
 import ./distances { Distance, Distances }
 import ./linkage { Linkage, Side, distance_to_union }
@@ -28,10 +28,23 @@ pub fn merges(take distances: Distances, linkage: Linkage) -> List<Merge> fails 
     can_be_made(result, old distances.size()) and are_rising(result)
   }
 
+  claim if succeeds { are_closest(old distances, linkage, result) }
+
+  spec measured = distances
   found = follow_chain(distances, linkage)
 
   // The sort has to be stable, so that a merge stays after any of its own height that it builds on.
-  found.sorted_indexes((a, b) => a.height < b.height).map(at => found[at])
+  order = found.sorted_indexes((a, b) => a.height < b.height)
+  sorted = order.map(at => found[at])
+  prove every at, merge in sorted { merge.step == order[at] }
+  prove every step in 0..found.size {
+    any merge in sorted { merge.step == step }
+  } by {
+    if order.find(step) is some(at) { prove sorted[at].step == step }
+  }
+
+  proof sorted_are_closest(measured, linkage, sorted, found)
+  sorted
 }
 
 // Returns the merges in the order that the chain comes to them.
@@ -236,6 +249,28 @@ pub spec fn apart_after(
   b: Int,
 ) -> F64 {
   model.apart(measured, linkage, group_of(merges, made, a), group_of(merges, made, b))
+}
+
+pub spec fn are_closest(measured: Distances, linkage: Linkage, merges: [Merge]) -> Bool {
+  every at, merge in merges { is_closest(measured, linkage, merges, at, merge) }
+}
+
+// The merge is at its groups' distance, and no two groups are closer.
+pub spec fn is_closest(
+  measured: Distances,
+  linkage: Linkage,
+  merges: [Merge],
+  made: Int,
+  merge: Merge,
+) -> Bool {
+  merge.height == apart_after(measured, linkage, merges, made, merge.kept, merge.absorbed)
+    and every a in 0..measured.size() {
+      every b in 0..measured.size() {
+        if a != b and not is_absorbed(a, merges, made) and not is_absorbed(b, merges, made) {
+          merge.height <= apart_after(measured, linkage, merges, made, a, b)
+        }
+      }
+    }
 }
 
 spec fn are_numbered(found: [Merge]) -> Bool {
