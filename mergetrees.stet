@@ -5,11 +5,12 @@
 
 pub module
 
-part cuts, proofs/lemmas
+part cuts, proofs/closest, proofs/lemmas
 
 import ./src/chain { Merge, is_absorbed }
-import ./src/distances
+import ./src/distances { Distances }
 import ./src/linkage as linkages
+import ./src/model { Group }
 import ./src/ordering
 
 pub type Linkage = linkages.Linkage
@@ -53,14 +54,26 @@ pub fn build<T: Any, E>(items: [T], linkage: Linkage, distance: fn(T, T) -> F64 
     fails E | BadDistance | Overflow {
   claim if succeeds { result.size == items.size }
 
-  assemble(items.size, chain.merges(distances.measure(items, distance), linkage))
+  // Each join is of the two closest groups, and its height is the distance between them.
+  claim if succeeds {
+    any measured: Distances {
+      measured.are_between(items, distance) and result.follows(measured, linkage)
+    }
+  }
+
+  table = distances.measure(items, distance)
+  spec measured = table
+  merges = chain.merges(table, linkage)
+  tree = assemble(items.size, merges)
+  proof joins_are_closest(tree, merges, measured, linkage)
+  tree
 }
 
 fn assemble(size: Size, merges: [Merge]) -> Tree {
   proved require merges.size == max(size - 1, 0)
   proved require chain.can_be_made(merges, size) and chain.are_rising(merges)
 
-  claim result.size == size
+  claim result.size == size and are_made_from(result.joins, merges)
 
   var joins = List<Join>()
 
@@ -71,6 +84,8 @@ fn assemble(size: Size, merges: [Merge]) -> Tree {
     invariant branches_come_first(size, joins) and share_no_branch(joins) and sizes_add_up(joins)
     invariant every i in 0..at { joins[i].height == merges[i].height }
     invariant are_tops(tops, merges, joins)
+    invariant are_made_from(joins, merges)
+    invariant every name, top in tops { top == node_of(merges, at, name) }
 
     left = tops[merge.kept]
     right = tops[merge.absorbed]
@@ -217,6 +232,48 @@ pub spec fn Tree.top(self, node: Node, made: Int) -> Node {
 
 pub spec fn Tree.is_under(self, item: Size, node: Node) -> Bool {
   @top(:leaf(item), joins_needed(node)) == node
+}
+
+// Whether this is a tree that the linkage makes of these distances. `steps` gives the order in
+// which its joins were worked out, which only affects how their distances round.
+internal spec fn Tree.follows(self, measured: Distances, linkage: Linkage) -> Bool {
+  any steps: List<Size> {
+    every at in 0..@joins.size { @joins_closest(at, measured, linkage, steps) }
+  }
+}
+
+// This join's height is the distance between its branches, and of the groups that the joins before
+// it leave, no two are closer.
+internal spec fn Tree.joins_closest(
+  self,
+  at: Int,
+  measured: Distances,
+  linkage: Linkage,
+  steps: [Size],
+) -> Bool {
+  join = @joins.get(at) else return false
+  join.height == model.apart(measured, linkage, @group(join.left, steps), @group(join.right, steps))
+    and every a in 0..@size {
+      every b in 0..@size {
+        (first, second) = (@top(:leaf(a), at), @top(:leaf(b), at))
+        first == second
+          or join.height
+            <= model.apart(measured, linkage, @group(first, steps), @group(second, steps))
+      }
+    }
+}
+
+// A branch, as the model sees it.
+internal spec fn Tree.group(self, node: Node, steps: [Size]) -> Group {
+  decreases joins_needed(node)
+
+  match node {
+    :leaf(item) => :item(item)
+    :join(at) => {
+      join = @joins.get(at) else return :item(0)
+      :union(@group(join.left, steps), @group(join.right, steps), join.height, steps.get(at) else 0)
+    }
+  }
 }
 
 // Whether two trees differ only in which branches are on the left.

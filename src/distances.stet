@@ -21,14 +21,25 @@ pub type Distances { rows: List<List<Distance>> }
 pub fn measure<T: Any, E>(items: [T], distance: fn(T, T) -> F64 fails E) -> Distances
     fails E | BadDistance {
   claim if succeeds { result.size() == items.size }
+  claim if succeeds { result.are_between(items, distance) }
 
   var rows = List<List<Distance>>()
   for first in 0..items.size {
     invariant rows.size == first and every i in 0..first { rows[i].size == items.size - i - 1 }
+    invariant every i in 0..first {
+      every j in i + 1..items.size {
+        distance(items[i], items[j]) returns given and rows[i][j - i - 1] == given
+      }
+    }
 
     var row = List<Distance>()
     row.reserve_exact(items.size - first - 1)  // Growing by steps would take half as much again.
     for second in first + 1..items.size {
+      invariant row.size == second - first - 1
+      invariant every j in first + 1..second {
+        distance(items[first], items[j]) returns given and row[j - first - 1] == given
+      }
+
       found = distance(items[first], items[second])
       if not (found >= 0.0 and found.is_finite()) {
         fail BadDistance { first, second, distance: found }
@@ -72,5 +83,18 @@ pub spec fn Distances.at(self, a: Int, b: Int) -> F64 {
     @rows[b][a - b - 1]
   } else {
     0.0
+  }
+}
+
+// Whether these are the distances that the function gives for these items.
+pub spec fn Distances.are_between<T: Exact, E>(
+  self,
+  items: [T],
+  distance: fn(T, T) -> F64 fails E,
+) -> Bool {
+  @size() == items.size and every first in 0..items.size {
+    every second in first + 1..items.size {
+      distance(items[first], items[second]) returns given and @at(first, second) == given
+    }
   }
 }
