@@ -1,7 +1,9 @@
-// Rules that compare several calls. This file is only here for its proofs, and the package's users
-// can't import it.
+// Rules that compare several calls, or that follow from a call's claims. This file is only here for
+// its proofs, and the package's users can't import it.
 
-import ./mergetrees { Groups, Node, Tree }
+import ./mergetrees { Groups, Join, Node, Tree }
+import ./src/distances { Distances }
+import ./src/model
 
 // A finer cut only splits the groups of a coarser one. Each way to cut claims `is_cut` of its
 // result, so this covers any two of them.
@@ -62,6 +64,61 @@ pub proof fn flips_keep_cut_by_gap(tree: Tree, flipped: Tree) {
   flips_keep_cuts(tree, flipped, tree.cut_at_largest_gap(), flipped.cut_at_largest_gap())
 }
 
+// By complete linkage, a join's height is exactly the distance between its branches' two farthest
+// items. `build` claims `follows` of its result.
+pub proof fn complete_height_is_farthest(tree: Tree, measured: Distances, at: Size) {
+  require tree.follows(measured, :complete), at < tree.joins.size
+
+  claim is_at_farthest_pair(tree, measured, tree.joins[at])
+
+  join = tree.joins[at]
+  prove every steps: List<Size> {
+    if tree.joins_closest(at, measured, :complete, steps) {
+      is_at_farthest_pair(tree, measured, join)
+    }
+  } by {
+    mergetrees.group_has_its_leaves(tree, join.left, steps)
+    mergetrees.group_has_its_leaves(tree, join.right, steps)
+    model.complete_is_farthest(
+      measured,
+      tree.group(join.left, steps),
+      tree.group(join.right, steps),
+    )
+  }
+}
+
+// So a cut at some height never puts two items together that are farther apart than that.
+pub proof fn complete_cut_keeps_far_items_apart(
+  tree: Tree,
+  measured: Distances,
+  height: F64,
+  a: Size,
+  b: Size,
+) {
+  require tree.follows(measured, :complete), a < b < tree.size, measured.at(a, b) > height
+
+  claim tree.cut_at_height(height).labels[a] != tree.cut_at_height(height).labels[b]
+
+  stay_apart(tree, measured, a, b, tree.size - tree.cut_at_height(height).count)
+}
+
+spec fn is_at_farthest_pair(tree: Tree, measured: Distances, join: Join) -> Bool {
+  (every a in 0..tree.size {
+    every b in 0..tree.size {
+      if tree.is_under(a, join.left) and tree.is_under(b, join.right) {
+        measured.at(a, b) <= join.height
+      }
+    }
+  })
+    and any a in 0..tree.size {
+      any b in 0..tree.size {
+        tree.is_under(a, join.left)
+          and tree.is_under(b, join.right)
+          and measured.at(a, b) == join.height
+      }
+    }
+}
+
 spec fn are_same_groups(a: Groups, b: Groups) -> Bool { only_splits(a, b) and only_splits(b, a) }
 
 // Any two items that share a group in `fine` also share one in `coarse`.
@@ -81,6 +138,24 @@ proof fn stay_together(tree: Tree, a: Size, b: Size, made: Int, more: Int) {
   }
 
   if more > made { stay_together(tree, a, b, made, more - 1) }
+}
+
+proof fn stay_apart(tree: Tree, measured: Distances, a: Size, b: Size, made: Int) {
+  require tree.follows(measured, :complete), a < b < tree.size, 0 <= made <= tree.joins.size
+  require every at in 0..made { tree.joins[at].height < measured.at(a, b) }
+
+  claim tree.top(:leaf(a), made) != tree.top(:leaf(b), made)
+
+  if made > 0 {
+    join = tree.joins[made - 1]
+    stay_apart(tree, measured, a, b, made - 1)
+    complete_height_is_farthest(tree, measured, made - 1)
+    mergetrees.top_lasts(tree, a, join.left, made - 1)
+    mergetrees.top_lasts(tree, a, join.right, made - 1)
+    mergetrees.top_lasts(tree, b, join.left, made - 1)
+    mergetrees.top_lasts(tree, b, join.right, made - 1)
+    prove measured.at(b, a) > join.height
+  }
 }
 
 proof fn flips_keep_cuts(tree: Tree, flipped: Tree, before: Groups, after: Groups) {

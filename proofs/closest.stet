@@ -92,3 +92,26 @@ proof fn joins_are_closest(tree: Tree, merges: [Merge], measured: Distances, lin
     }
   }
 }
+
+// The model's group has the branch's items, and no others.
+internal proof fn group_has_its_leaves(tree: Tree, node: Node, steps: [Size]) {
+  require tree.has(node)
+  decreases joins_needed(node)
+
+  spec items = tree.group(node, steps).items()
+
+  claim every item in items { 0 <= item < tree.size and tree.is_under(item, node) }
+  claim every item in 0..tree.size { items.has(item) == tree.is_under(item, node) }
+  claim tree.group(node, steps).size() == tree.leaf_count(node)
+
+  if node is :join(at) {
+    group_has_its_leaves(tree, tree.joins[at].left, steps)
+    group_has_its_leaves(tree, tree.joins[at].right, steps)
+    prove every item in 0..tree.size {
+      tree.is_under(item, node)
+        == (tree.is_under(item, tree.joins[at].left) or tree.is_under(item, tree.joins[at].right))
+    } by {
+      is_under_one_branch(tree, item, at)
+    }
+  }
+}

@@ -40,7 +40,7 @@ proof fn all_are_under_root(tree: Tree, item: Size) {
 }
 
 // A node is the top of the same items from when it's made until it's joined.
-proof fn top_lasts(tree: Tree, item: Size, node: Node, made: Int) {
+internal proof fn top_lasts(tree: Tree, item: Size, node: Node, made: Int) {
   require joins_needed(node) <= made <= tree.joins.size, not is_joined(node, tree.joins, made)
 
   claim (tree.top(:leaf(item), made) == node) == tree.is_under(item, node)

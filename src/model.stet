@@ -1,6 +1,8 @@
 // A plain, slow account of how far apart two groups are, for claims to compare the code with. It
 // keeps no table, and works each distance out again from those between the items.
 
+part proofs/complete
+
 import ./distances { Distances }
 import ./linkage { Linkage, Side, distance_to_union }
 
@@ -13,6 +15,13 @@ pub spec fn Group.size(self) -> Int {
   match self {
     :item(_) => 1
     :union(left, right, _, _) => left.size() + right.size()
+  }
+}
+
+pub spec fn Group.items(self) -> [Int] {
+  match self {
+    :item(item) => [item]
+    :union(left, right, _, _) => left.items() + right.items()
   }
 }
 
