@@ -102,21 +102,55 @@ pub proof fn complete_cut_keeps_far_items_apart(
   stay_apart(tree, measured, a, b, tree.size - tree.cut_at_height(height).count)
 }
 
-spec fn is_at_farthest_pair(tree: Tree, measured: Distances, join: Join) -> Bool {
-  (every a in 0..tree.size {
+// By average linkage, a join's height is the mean distance between its branches' items, to within
+// rounding. `limit` is any number that none of those distances exceeds.
+pub proof fn average_height_is_mean(tree: Tree, measured: Distances, at: Size, limit: F64) {
+  require tree.follows(measured, :average), at < tree.joins.size
+  require tree.joins[at].size <= 1_000_000_000, 1e-11 <= limit <= 1e11
+  require none_farther(tree, measured, tree.joins[at], limit)
+
+  claim any steps: List<Size> { is_at_mean(tree, measured, tree.joins[at], steps, limit) }
+
+  join = tree.joins[at]
+  prove every steps: List<Size> {
+    if tree.joins_closest(at, measured, :average, steps) {
+      is_at_mean(tree, measured, join, steps, limit)
+    }
+  } by {
+    mergetrees.group_has_its_leaves(tree, join.left, steps)
+    mergetrees.group_has_its_leaves(tree, join.right, steps)
+    model.average_is_mean(
+      measured,
+      tree.group(join.left, steps),
+      tree.group(join.right, steps),
+      limit,
+    )
+  }
+}
+
+// `steps` only sets the order in which the distances are added up.
+spec fn is_at_mean(tree: Tree, measured: Distances, join: Join, steps: [Size], limit: F64) -> Bool {
+  (left, right) = (tree.group(join.left, steps), tree.group(join.right, steps))
+  sum = model.total(measured, left, right)
+  model.is_near_mean(join.height, sum, left.size(), right.size(), limit)
+}
+
+spec fn none_farther(tree: Tree, measured: Distances, join: Join, limit: F64) -> Bool {
+  every a in 0..tree.size {
     every b in 0..tree.size {
-      if tree.is_under(a, join.left) and tree.is_under(b, join.right) {
-        measured.at(a, b) <= join.height
-      }
+      if tree.is_under(a, join.left) and tree.is_under(b, join.right) { measured.at(a, b) <= limit }
     }
-  })
-    and any a in 0..tree.size {
-      any b in 0..tree.size {
-        tree.is_under(a, join.left)
-          and tree.is_under(b, join.right)
-          and measured.at(a, b) == join.height
-      }
+  }
+}
+
+spec fn is_at_farthest_pair(tree: Tree, measured: Distances, join: Join) -> Bool {
+  none_farther(tree, measured, join, join.height) and any a in 0..tree.size {
+    any b in 0..tree.size {
+      tree.is_under(a, join.left)
+        and tree.is_under(b, join.right)
+        and measured.at(a, b) == join.height
     }
+  }
 }
 
 spec fn are_same_groups(a: Groups, b: Groups) -> Bool { only_splits(a, b) and only_splits(b, a) }
