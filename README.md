@@ -84,14 +84,24 @@ These hold for every call that returns, whatever the distances are, and with flo
   branch or a cut. If ordering fails, the tree is as it was.
 - A cut by count has that many groups, a cut by height makes just the joins at or below it, and no
   gap is wider than the one that's cut. A cut is refused only for the reasons above.
+- Each join is of the two closest groups, and its height is their distance. A distance between
+  groups here means the one that Lance and Williams's formula gives, join by join, from your own
+  distances and the groups' true sizes. The proofs tie that to each linkage this far:
+
+| Linkage | What's proved of a join's height |
+|-|-|
+| `:complete` | It's exactly the distance between its branches' two farthest items. So a cut never groups two items that are farther apart than its height. |
+| `:average` | It's the mean distance between its branches' items. With n items in the join, it's off by at most n × 1e-13 of the largest of those distances, if that's from 1e-11 to 1e11. |
+| `:ward` | Each use of the formula gives the textbook's square, to within 1e-13 of the square of the largest distance that it combines, if that's from 1e-12 to 1e12. |
 
 `build` and `order_leaves` are generic, so their own few lines are proved for the item types and
 distance functions that this project passes. The code beneath them, which only sees numbers, is
 proved for any.
 
 ## What's only tested
-- That each join is of the two closest groups, at the height that its linkage defines. The tests
-  work each one out again from the items, with ties and with distances that come from no geometry.
+- That Ward's formula adds up to its definition by centers, and that average and Ward heights are
+  right outside those ranges. For each linkage, the tests work every join out again from the items,
+  in trees of up to 3,000. Smaller ones have ties, and distances that come from no geometry.
 - That no flips beat the order that's found. The tests try every order of trees with up to 9 leaves,
   and use a slower search on trees with 90. The search can miss a saving that's within rounding.
 - That leaves only move if their exact sum gets smaller, and that ordering again changes nothing.
