@@ -84,6 +84,8 @@ These hold for every call that returns, whatever the distances are, and with flo
   branch or a cut. If ordering fails, the tree is as it was.
 - A cut by count has that many groups, a cut by height makes just the joins at or below it, and no
   gap is wider than the one that's cut. A cut is refused only for the reasons above.
+- `build` refuses any distance that's negative, infinite or NaN. If there's none, and your function
+  doesn't fail, it can only fail with `Overflow`, and not at all by complete linkage.
 - Each join is of the two closest groups, and its height is their distance. A distance between
   groups here means the one that Lance and Williams's formula gives, join by join, from your own
   distances and the groups' true sizes. The proofs tie that to each linkage this far:
@@ -105,6 +107,6 @@ proved for any.
 - That no flips beat the order that's found. The tests try every order of trees with up to 9 leaves,
   and use a slower search on trees with 90. The search can miss a saving that's within rounding.
 - That leaves only move if their exact sum gets smaller, and that ordering again changes nothing.
-- The left-to-right order of `leaves()`, how groups are numbered, and when `build` and
-  `order_leaves` fail.
+- That average linkage never overflows, and when Ward linkage does.
+- The left-to-right order of `leaves()`, how groups are numbered, and when `order_leaves` fails.
 - That valid calls don't panic. Indexes and sums that aren't proved are checked as the code runs.

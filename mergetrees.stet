@@ -53,6 +53,10 @@ pub type Tree {
 pub fn build<T: Any, E>(items: [T], linkage: Linkage, distance: fn(T, T) -> F64 fails E) -> Tree
     fails E | BadDistance | Overflow {
   claim if succeeds { result.size == items.size }
+  claim if succeeds { distances.are_usable(items, distance) }
+  claim if distances.are_usable(items, distance) {
+    succeeds or (fails Overflow and linkage != :complete)
+  }
 
   // Each join is of the two closest groups, and its height is the distance between them.
   claim if succeeds {

@@ -23,6 +23,7 @@ Overflow is Shown {
 
 // Returns the merges that make one group of all the items, from the lowest to the highest.
 pub fn merges(take distances: Distances, linkage: Linkage) -> List<Merge> fails Overflow {
+  claim succeeds or linkage != :complete
   claim if succeeds { result.size == max(old distances.size() - 1, 0) }
   claim if succeeds {
     can_be_made(result, old distances.size()) and are_rising(result)
@@ -49,6 +50,7 @@ pub fn merges(take distances: Distances, linkage: Linkage) -> List<Merge> fails 
 
 // Returns the merges in the order that the chain comes to them.
 fn follow_chain(take distances: Distances, linkage: Linkage) -> List<Merge> fails Overflow {
+  claim succeeds or linkage != :complete
   claim if succeeds { result.size == max(old distances.size() - 1, 0) }
   claim if succeeds {
     can_be_made(result, old distances.size()) and each_group_rises(result)
@@ -181,6 +183,7 @@ fn update_distances(
   proved require are_groups(groups, distances.size()) and not groups.has(merge.absorbed)
   proved require merge.kept < merge.absorbed < distances.size()
 
+  claim succeeds or linkage != :complete
   claim distances.size() == old distances.size()
   claim others_are_unchanged(distances, old distances, merge.kept)
   claim every group in groups { is_no_closer(distances, old distances, merge, group) }

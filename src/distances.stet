@@ -22,6 +22,7 @@ pub fn measure<T: Any, E>(items: [T], distance: fn(T, T) -> F64 fails E) -> Dist
     fails E | BadDistance {
   claim if succeeds { result.size() == items.size }
   claim if succeeds { result.are_between(items, distance) }
+  claim succeeds == are_usable(items, distance)
 
   var rows = List<List<Distance>>()
   for first in 0..items.size {
@@ -95,6 +96,15 @@ pub spec fn Distances.are_between<T: Exact, E>(
   @size() == items.size and every first in 0..items.size {
     every second in first + 1..items.size {
       distance(items[first], items[second]) returns given and @at(first, second) == given
+    }
+  }
+}
+
+// Whether the function gives each pair a distance that's finite and not negative.
+pub spec fn are_usable<T: Exact, E>(items: [T], distance: fn(T, T) -> F64 fails E) -> Bool {
+  every first in 0..items.size {
+    every second in first + 1..items.size {
+      distance(items[first], items[second]) returns given and 0.0 <= given <= F64.max_value()
     }
   }
 }

@@ -37,6 +37,17 @@ test "distances that can't be used are refused" {
   expect on_line([0.0, 0.0, 1.7e308, 1.7e308], :ward) fails Overflow {}
 }
 
+test "a distance of any size is accepted, and only Ward linkage can overflow" {
+  for exponent in -1074..=1024 {
+    far = min(F64.ldexp(1.0, exponent), F64.max_value())
+    expect on_line([0.0, far], :ward).height(:join(0)) == far
+    for linkage in [Linkage.complete, :average] {
+      tree = on_line([0.0, far / 3.0, far, far, far], linkage)
+      expect far / 2.0 <= tree.height(:join(3)) <= far
+    }
+  }
+}
+
 test "scaling the distances only scales the heights" (seed: Int, count: Count, linkage: Linkage) {
   points = grid_points(seed, count, 10)
   factor = F64.ldexp(1.0, each(-900, 900))
