@@ -77,13 +77,14 @@ at these sizes. The times are for points in a plane, on one core.
 
 ## What's proved
 These hold for every call that returns, whatever the distances are, and with floats' real rounding.
-- Every item is exactly one leaf.
+- Every item is exactly one leaf, and `leaves()` lists each left branch before its right one.
 - No join is lower than the joins beneath it.
 - A finer cut only splits the groups of a coarser one, however each was made.
 - Flipping branches or ordering the leaves never changes a height, or which items are together in a
   branch or a cut. If ordering fails, the tree is as it was.
 - A cut by count has that many groups, a cut by height makes just the joins at or below it, and no
   gap is wider than the one that's cut. A cut is refused only for the reasons above.
+- No group is empty, and groups are numbered in the order of their first items.
 - `build` refuses any distance that's negative, infinite or NaN. If there's none, and your function
   doesn't fail, it can only fail with `Overflow`, and not at all by complete linkage.
 - Each join is of the two closest groups, and its height is their distance. A distance between
@@ -108,5 +109,5 @@ proved for any.
   and use a slower search on trees with 90. The search can miss a saving that's within rounding.
 - That leaves only move if their exact sum gets smaller, and that ordering again changes nothing.
 - That average linkage never overflows, and when Ward linkage does.
-- The left-to-right order of `leaves()`, how groups are numbered, and when `order_leaves` fails.
+- When `order_leaves` fails.
 - That valid calls don't panic. Indexes and sums that aren't proved are checked as the code runs.

@@ -13,6 +13,10 @@ pub type Groups {
 }
   claim every label in @labels { label < @count }
 
+  // No group is empty, and each one's first item comes after that of the group before it.
+  claim every label in 0..@count { @labels.has(label) }
+  claim every item, label in @labels { label == 0 or @labels[..item].has(label - 1) }
+
 // Returns the positions of each group's items, in ascending order.
 pub fn Groups.members(self) -> List<List<Size>> {
   claim result.size == @count
@@ -183,6 +187,9 @@ fn number_groups(keys: [Size]) -> Groups {
     invariant every a in 0..at {
       every b in 0..at { (labels[a] == labels[b]) == (keys[a] == keys[b]) }
     }
+
+    invariant every label in 0..numbers.size { labels.has(label) }
+    invariant every item, label in labels { label == 0 or labels[..item].has(label - 1) }
 
     prove numbers.has(key) != is_new(keys, at)
     if not numbers.has(key) { numbers[key] = numbers.size }

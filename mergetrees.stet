@@ -149,6 +149,7 @@ pub fn Tree.leaves(self) -> List<Size> {
   // Every item is exactly one leaf.
   claim every item in 0..@size { result.count_of(item) == 1 }
   claim every item in result { item < @size }
+  claim if @root() is some(top) { result == @order(top, []) }
 
   root = @root() else return []
   prove every item in 0..@size { @is_under(item, root) } by { all_are_under_root(self, item) }
@@ -161,6 +162,7 @@ pub fn Tree.leaves_under(self, branch: Node) -> List<Size> {
 
   claim every item in 0..@size { result.count_of(item) == Int(@is_under(item, branch)) }
   claim every item in result { item < @size }
+  claim result == @order(branch, [])
 
   // A tree can be as deep as it has items, which is too deep to recurse.
   var leaves = List<Size>(), pending: List<Node> = [branch]
@@ -172,6 +174,7 @@ pub fn Tree.leaves_under(self, branch: Node) -> List<Size> {
         == Int(@is_under(item, branch))
     }
 
+    invariant leaves + pending_order(self, pending) == @order(branch, [])
     decreases pending.sum(each => 2 * stated_size(@joins, each) - 1)
 
     match node {
@@ -236,6 +239,22 @@ pub spec fn Tree.top(self, node: Node, made: Int) -> Node {
 
 pub spec fn Tree.is_under(self, item: Size, node: Node) -> Bool {
   @top(:leaf(item), joins_needed(node)) == node
+}
+
+// A branch's items from left to right, if each join that `flips` marks were flipped.
+pub spec fn Tree.order(self, node: Node, flips: [Bool]) -> [Size] {
+  decreases joins_needed(node)
+
+  claim result.size >= 1
+
+  match node {
+    :leaf(item) => [item]
+    :join(at) => {
+      join = @joins.get(at) else return [0]
+      (left, right) = (@order(join.left, flips), @order(join.right, flips))
+      if flips.get(at) == true { right + left } else { left + right }
+    }
+  }
 }
 
 // Whether this is a tree that the linkage makes of these distances. `steps` gives the order in

@@ -60,6 +60,12 @@ proof fn is_under_one_branch(tree: Tree, item: Size, at: Size) {
   top_lasts(tree, item, tree.joins[at].right, at)
 }
 
+// The items under a stack of nodes, starting from its top.
+spec fn pending_order(tree: Tree, pending: [Node]) -> [Size] {
+  top = pending.last() else return []
+  tree.order(top, []) + pending_order(tree, pending[..pending.size - 1])
+}
+
 // What slot_of returns.
 spec fn place(leaf_count: Int, node: Node) -> Int {
   match node {
