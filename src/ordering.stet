@@ -11,6 +11,8 @@
 // the same way however the tree is flipped, so a second search agrees with the first. And the order
 // that's found is only taken if its exact sum is smaller than the present one's.
 
+part proofs/costs
+
 import math { ExactSum }
 import ../mergetrees { Node, Tree }
 import ./chain { Overflow }
@@ -64,9 +66,12 @@ pub fn best_flips(tree: Tree, take distances: Distances) -> List<Bool> fails Ove
   if tree.joins.is_empty() { return flips }
 
   forks = forks_of(tree)
-  costs = List.filled_by(tree.size, _ => List.filled(tree.size, 0.0))
-  var search = Search { leaves: tree.leaves(), distances, costs }
+  leaves = tree.leaves()
+  costs = List.filled_by(leaves.size, _ => List.filled(leaves.size, 0.0))
+  var search = Search { leaves, distances, costs }
   for fork in forks {
+    invariant is_table(search.costs, search.leaves.size, search.leaves.size)
+
     search.find_costs(if search.adds_from_left(fork) { fork } else { fork.swapped() })
   }
 
@@ -99,6 +104,8 @@ pub fn best_flips(tree: Tree, take distances: Distances) -> List<Bool> fails Ove
 
 // Returns where each join's leaves are in the present order.
 fn forks_of(tree: Tree) -> List<Fork> {
+  claim every fork in result { fork.is_valid() }
+
   var starts = List<Size>.filled(tree.joins.size, 0), forks = List<Fork>()
   for at, join in reverse tree.joins {
     left = branch_at(tree, join.left, starts[at])
@@ -119,7 +126,11 @@ fn branch_at(tree: Tree, node: Node, start: Size) -> Branch {
   }
 }
 
-fn Search.distance(self, a: Size, b: Size) -> F64 { @distances.between(@leaves[a], @leaves[b]) }
+fn Search.distance(self, a: Size, b: Size) -> F64 {
+  claim identical(result, @step(a, b))
+
+  @distances.between(@leaves[a], @leaves[b])
+}
 
 // A join's costs are added up starting from the branch that has its earliest item.
 fn Search.adds_from_left(self, fork: Fork) -> Bool {
@@ -133,20 +144,77 @@ fn Search.earliest_item(self, branch: Branch) -> Size {
 // Fills in the cost for each leaf of the left branch with each leaf of the right one. Such an order
 // crosses the left branch, steps over the seam and crosses the right branch.
 fn Search.find_costs(edit self, fork: Fork) {
+  proved require is_table(@costs, @leaves.size, @leaves.size) and fork.is_valid()
+
+  claim @is_update_of(old self, fork) and @is_solved(fork, fork.left.end)
+
   Fork { left, right } = fork
   seams = List.filled_by(left.all().size(), a => {
     List.filled_by(right.all().size(), b => @distance(left.start + a, right.start + b))
   })
 
-  for half in left.halves() {
+  prove @are_seams(fork, seams)
+  for at, half in left.halves() {
+    invariant @is_update_of(old self, fork)
+    invariant @is_solved(
+      fork,
+      if at == 0 { left.start } else if at == 1 { left.middle } else { left.end },
+    )
+
     for start in half.start..half.end by batch_size {
-      batch = Range { start, end: min(start + batch_size, half.end) }
-      for row, totals in @across_right(right, @over_seam(fork, batch, seams)) {
-        for column, total in totals {
-          @costs[start + row][right.start + column] = total
-          @costs[right.start + column][start + row] = total
-        }
-      }
+      invariant @is_update_of(old self, fork) and @is_solved(fork, min(start, half.end))
+
+      @find_batch(fork, Range { start, end: min(start + batch_size, half.end) }, seams)
+    }
+  }
+}
+
+// Fills in the costs for a batch of leaves that are all in one half of the left branch.
+fn Search.find_batch(edit self, fork: Fork, batch: Range, seams: [List<F64>]) {
+  proved require is_table(@costs, @leaves.size, @leaves.size) and fork.is_valid()
+  proved require fork.left.start <= batch.start < batch.end <= fork.left.end
+  proved require batch.end <= fork.left.middle or batch.start >= fork.left.middle
+  proved require @are_seams(fork, seams) and @is_solved(fork, batch.start)
+
+  claim @is_update_of(old self, fork) and @is_solved(fork, batch.end)
+
+  to_enter = @over_seam(fork, batch, seams)
+  found = @across_right(fork.right, to_enter)
+  prove every first in batch.start..batch.end {
+    every last in fork.right.start..fork.right.end {
+      @is_cheapest(fork, first, last, cell(found, first - batch.start, last - fork.right.start))
+    }
+  } by {
+    both_steps_are_cheapest(
+      self,
+      fork,
+      seams,
+      first,
+      last,
+      to_enter[first - batch.start],
+      found[first - batch.start],
+    )
+  }
+
+  @store(batch.start, fork.right.start, found)
+}
+
+// Copies a block of costs into the table, on both sides of its diagonal.
+fn Search.store(edit self, top: Size, left: Size, block: [List<F64>]) {
+  proved require is_table(@costs, @leaves.size, @leaves.size)
+  proved require block.size > 0 and is_table(block, block.size, block[0].size)
+  proved require top + block.size <= left or left + block[0].size <= top
+
+  claim @has_stored(old self, top, left, block, block.size, 0)
+
+  for row, costs in block {
+    invariant @has_stored(old self, top, left, block, row, 0)
+
+    for column, cost in costs {
+      invariant @has_stored(old self, top, left, block, row, column)
+
+      @costs[top + row][left + column] = cost
+      @costs[left + column][top + row] = cost
     }
   }
 }
@@ -154,10 +222,52 @@ fn Search.find_costs(edit self, fork: Fork) {
 // For each leaf in the batch, returns the cost of crossing the left branch from it, and then
 // stepping to each leaf of the right branch.
 fn Search.over_seam(self, fork: Fork, batch: Range, seams: [List<F64>]) -> List<List<F64>> {
+  spec height = batch.end - batch.start
+  spec width = fork.right.end - fork.right.start
+
+  proved require is_table(@costs, @leaves.size, @leaves.size) and fork.is_valid()
+  proved require fork.left.start <= batch.start < batch.end <= fork.left.end
+  proved require is_table(seams, fork.left.end - fork.left.start, width)
+
+  claim is_table(result, height, width)
+  claim every row in 0..height {
+    every exit in fork.left.start..fork.left.end {
+      if fork.left.are_ends(batch.start, exit) {
+        is_no_dearer(
+          result[row],
+          cell(@costs, batch.start + row, exit),
+          seams[exit - fork.left.start],
+        )
+      }
+    }
+  }
+
   var best = List.filled(batch.size(), List.filled(fork.right.all().size(), F64.infinity()))
   exits = fork.left.opposite(batch.start)
   for exit in exits.start..exits.end {
+    invariant is_table(best, height, width)
+    invariant every row in 0..height {
+      every done in exits.start..exit {
+        is_no_dearer(
+          best[row],
+          cell(@costs, batch.start + row, done),
+          seams[done - fork.left.start],
+        )
+      }
+    }
+
     for row in 0..batch.size() {
+      invariant is_table(best, height, width)
+      invariant every each in 0..height {
+        every done in exits.start..exit + Int(each < row) {
+          is_no_dearer(
+            best[each],
+            cell(@costs, batch.start + each, done),
+            seams[done - fork.left.start],
+          )
+        }
+      }
+
       keep_cheaper(edit best[row], @costs[batch.start + row][exit], seams[exit - fork.left.start])
     }
   }
@@ -167,10 +277,26 @@ fn Search.over_seam(self, fork: Fork, batch: Range, seams: [List<F64>]) -> List<
 
 // Given rows of costs to enter the right branch at each leaf, returns the costs to end at each.
 fn Search.across_right(self, right: Branch, to_enter: [List<F64>]) -> List<List<F64>> {
+  spec width = right.end - right.start
+
+  proved require is_table(@costs, @leaves.size, @leaves.size) and right.is_valid()
+  proved require is_table(to_enter, to_enter.size, width)
+
+  claim is_table(result, to_enter.size, width)
+  claim every row, so_far in to_enter { @has_crossed(right, so_far, result[row], right.end) }
+
   var best = List.filled(to_enter.size, List.filled(right.all().size(), F64.infinity()))
   for entry in right.start..right.end {
+    invariant is_table(best, to_enter.size, width)
+    invariant every row, so_far in to_enter { @has_crossed(right, so_far, best[row], entry) }
+
     exits = right.opposite(entry)
     for row, so_far in to_enter {
+      invariant is_table(best, to_enter.size, width)
+      invariant every each, entering in to_enter {
+        @has_crossed(right, entering, best[each], entry + Int(each < row))
+      }
+
       keep_cheaper(
         edit best[row][exits.start - right.start..exits.end - right.start],
         so_far[entry - right.start],
@@ -185,6 +311,11 @@ fn Search.across_right(self, right: Branch, to_enter: [List<F64>]) -> List<List<
 // Nearly all of the time is spent here.
 simd fn keep_cheaper(edit best: [F64], so_far: F64, onward: [F64]) {
   require best.size == onward.size
+
+  claim best.size == old best.size
+  claim every at in 0..best.size {
+    identical(best[at], cheaper(so_far + onward[at], (old best)[at]))
+  }
 
   for at in 0..best.size {
     cost = so_far + onward[at]
