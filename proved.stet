@@ -17,7 +17,7 @@ pub proof fn finer_cut_only_splits(tree: Tree, fine: Groups, coarse: Groups) {
       if fine.labels[a] == fine.labels[b] { coarse.labels[a] == coarse.labels[b] }
     }
   } by {
-    stay_together(tree, a, b, tree.size - fine.count, tree.size - coarse.count)
+    mergetrees.stay_together(tree, a, b, tree.size - fine.count, tree.size - coarse.count)
   }
 }
 
@@ -162,16 +162,6 @@ spec fn only_splits(fine: Groups, coarse: Groups) -> Bool {
       if fine.labels[a] == fine.labels[b] { coarse.labels[a] == coarse.labels[b] }
     }
   }
-}
-
-proof fn stay_together(tree: Tree, a: Size, b: Size, made: Int, more: Int) {
-  require 0 <= made <= more <= tree.joins.size
-
-  claim if tree.top(:leaf(a), made) == tree.top(:leaf(b), made) {
-    tree.top(:leaf(a), more) == tree.top(:leaf(b), more)
-  }
-
-  if more > made { stay_together(tree, a, b, made, more - 1) }
 }
 
 proof fn stay_apart(tree: Tree, measured: Distances, a: Size, b: Size, made: Int) {

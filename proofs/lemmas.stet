@@ -60,6 +60,58 @@ proof fn is_under_one_branch(tree: Tree, item: Size, at: Size) {
   top_lasts(tree, item, tree.joins[at].right, at)
 }
 
+internal proof fn stay_together(tree: Tree, a: Size, b: Size, made: Int, more: Int) {
+  require 0 <= made <= more <= tree.joins.size
+
+  claim if tree.top(:leaf(a), made) == tree.top(:leaf(b), made) {
+    tree.top(:leaf(a), more) == tree.top(:leaf(b), more)
+  }
+
+  if more > made { stay_together(tree, a, b, made, more - 1) }
+}
+
+internal spec fn join_above(tree: Tree, at: Size) -> Size {
+  require at < tree.joins.size - 1
+
+  claim at < result < tree.joins.size and has_branch(tree.joins[result], :join(at))
+
+  prove is_joined(:join(at), tree.joins, tree.joins.size)
+
+  tree.joins.find_where(join => has_branch(join, :join(at))) else 0
+}
+
+internal proof fn order_has_its_leaves(tree: Tree, node: Node) {
+  require tree.has(node)
+  decreases joins_needed(node)
+
+  claim tree.order(node, []).size == tree.leaf_count(node)
+  claim every item in tree.order(node, []) { item < tree.size and tree.is_under(item, node) }
+
+  if node is :join(at) {
+    order_has_its_leaves(tree, tree.joins[at].left)
+    order_has_its_leaves(tree, tree.joins[at].right)
+    prove every item in tree.order(node, []) { item < tree.size and tree.is_under(item, node) } by {
+      is_under_one_branch(tree, item, at)
+    }
+  }
+}
+
+// If a join has one item on each side, no lower join has both.
+internal proof fn meet_at_one_join(tree: Tree, lower: Size, at: Size, a: Size, b: Size) {
+  require lower < at < tree.joins.size
+  require tree.order(tree.joins[at].left, []).has(a), tree.order(tree.joins[at].right, []).has(b)
+
+  claim not (tree.order(:join(lower), []).has(a) and tree.order(:join(lower), []).has(b))
+
+  join = tree.joins[at]
+  order_has_its_leaves(tree, join.left)
+  order_has_its_leaves(tree, join.right)
+  order_has_its_leaves(tree, :join(lower))
+  stay_together(tree, a, b, lower + 1, at)
+  top_lasts(tree, a, join.left, at)
+  top_lasts(tree, b, join.right, at)
+}
+
 // The items under a stack of nodes, starting from its top.
 spec fn pending_order(tree: Tree, pending: [Node]) -> [Size] {
   top = pending.last() else return []

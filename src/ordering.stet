@@ -11,7 +11,7 @@
 // the same way however the tree is flipped, so a second search agrees with the first. And the order
 // that's found is only taken if its exact sum is smaller than the present one's.
 
-part proofs/costs
+part proofs/costs, proofs/layout
 
 import math { ExactSum }
 import ../mergetrees { Node, Tree }
@@ -69,6 +69,7 @@ pub fn best_flips(tree: Tree, take distances: Distances) -> List<Bool> fails Ove
   leaves = tree.leaves()
   costs = List.filled_by(leaves.size, _ => List.filled(leaves.size, 0.0))
   var search = Search { leaves, distances, costs }
+  proof forks_are_laid_out(tree, forks, search.leaves)
   for fork in forks {
     invariant is_table(search.costs, search.leaves.size, search.leaves.size)
 
@@ -104,10 +105,14 @@ pub fn best_flips(tree: Tree, take distances: Distances) -> List<Bool> fails Ove
 
 // Returns where each join's leaves are in the present order.
 fn forks_of(tree: Tree) -> List<Fork> {
-  claim every fork in result { fork.is_valid() }
+  claim are_forks(tree, result)
 
   var starts = List<Size>.filled(tree.joins.size, 0), forks = List<Fork>()
   for at, join in reverse tree.joins {
+    invariant starts.size == tree.joins.size and forks.size == starts.size - at
+    invariant starts.is_empty() or starts[starts.size - 1] == 0
+    invariant every i in at..starts.size { is_fork_at(tree, i, starts, forks[starts.size - 1 - i]) }
+
     left = branch_at(tree, join.left, starts[at])
     right = branch_at(tree, join.right, left.end)
     if join.left is :join(below) { starts[below] = left.start }
@@ -119,6 +124,8 @@ fn forks_of(tree: Tree) -> List<Fork> {
 }
 
 fn branch_at(tree: Tree, node: Node, start: Size) -> Branch {
+  claim result.start == start and has_shape(tree, node, result)
+
   end = start + tree.leaf_count(node)
   match node {
     :leaf(_) => Branch { start, middle: end, end }
