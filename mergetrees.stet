@@ -308,8 +308,22 @@ pub spec fn Tree.is_flip_of(self, other: Tree) -> Bool {
   }
 }
 
+// The earliest item in a branch.
+internal spec fn first_item(tree: Tree, node: Node) -> Size {
+  decreases joins_needed(node)
+
+  match node {
+    :leaf(item) => item
+    :join(at) => if at < tree.joins.size {
+      min(first_item(tree, tree.joins[at].left), first_item(tree, tree.joins[at].right))
+    } else {
+      0
+    }
+  }
+}
+
 // The number of joins that have to be made before the node exists.
-spec fn joins_needed(node: Node) -> Int {
+internal spec fn joins_needed(node: Node) -> Int {
   match node {
     :leaf(_) => 0
     :join(at) => at + 1

@@ -155,20 +155,6 @@ spec fn is_new(keys: [Size], at: Int) -> Bool {
 
 spec fn distinct_count(keys: [Size]) -> Int { range_list(0, keys.size).count(i => is_new(keys, i)) }
 
-// The earliest item in a branch.
-spec fn first_item(tree: Tree, node: Node) -> Size {
-  decreases joins_needed(node)
-
-  match node {
-    :leaf(item) => item
-    :join(at) => if at < tree.joins.size {
-      min(first_item(tree, tree.joins[at].left), first_item(tree, tree.joins[at].right))
-    } else {
-      0
-    }
-  }
-}
-
 spec fn comes_first(tree: Tree, item: Int, made: Int) -> Bool {
   0 <= item < tree.size and first_item(tree, tree.top(:leaf(item), made)) == item
 }

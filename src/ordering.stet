@@ -11,7 +11,7 @@
 // the same way however the tree is flipped, so a second search agrees with the first. And the order
 // that's found is only taken if its exact sum is smaller than the present one's.
 
-part proofs/costs, proofs/layout
+part proofs/cheapest, proofs/costs, proofs/layout
 
 import math { ExactSum }
 import ../mergetrees { Node, Tree }
@@ -66,15 +66,7 @@ pub fn best_flips(tree: Tree, take distances: Distances) -> List<Bool> fails Ove
   if tree.joins.is_empty() { return flips }
 
   forks = forks_of(tree)
-  leaves = tree.leaves()
-  costs = List.filled_by(leaves.size, _ => List.filled(leaves.size, 0.0))
-  var search = Search { leaves, distances, costs }
-  proof forks_are_laid_out(tree, forks, search.leaves)
-  for fork in forks {
-    invariant is_table(search.costs, search.leaves.size, search.leaves.size)
-
-    search.find_costs(if search.adds_from_left(fork) { fork } else { fork.swapped() })
-  }
+  search = search_forks(tree, forks, distances)
 
   // The leaves that each join's order has to start and end with. A join's are set before it's
   // reached, since the join above it comes later in the list.
@@ -101,6 +93,36 @@ pub fn best_flips(tree: Tree, take distances: Distances) -> List<Bool> fails Ove
   }
 
   if saved.value() > 0.0 { flips } else { List.filled(flips.size, false) }
+}
+
+// Works out every join's costs, from the lowest up.
+fn search_forks(tree: Tree, forks: [Fork], take distances: Distances) -> Search {
+  proved require are_forks(tree, forks) and forks.size > 0
+
+  claim identical(result.distances, old distances) and result.has_solved(tree, forks, forks.size)
+  claim every flips: List<Bool> {
+    result.has_cost_within(
+      forks[forks.size - 1],
+      length(tree, old distances, flips, :join(forks.size - 1)),
+    )
+  } by {
+    root_has_cost_within(tree, forks, result, flips)
+  }
+
+  leaves = tree.leaves()
+  costs = List.filled_by(leaves.size, _ => List.filled(leaves.size, 0.0))
+  var search = Search { leaves, distances, costs }
+  proof forks_are_laid_out(tree, forks, search.leaves)
+  for at, fork in forks {
+    invariant identical(search.distances, old distances) and search.has_solved(tree, forks, at)
+
+    spec before = search
+    proof earliest_items_agree(tree, forks, search.leaves, at)
+    search.find_costs(if search.adds_from_left(fork) { fork } else { fork.swapped() })
+    proof lower_forks_stay_solved(tree, forks, at, before, search)
+  }
+
+  search
 }
 
 // Returns where each join's leaves are in the present order.
@@ -145,6 +167,8 @@ fn Search.adds_from_left(self, fork: Fork) -> Bool {
 }
 
 fn Search.earliest_item(self, branch: Branch) -> Size {
+  claim is_earliest(result, @leaves, branch)
+
   @leaves[branch.start..branch.end].min() else panic("a branch has a leaf")
 }
 
@@ -364,4 +388,40 @@ fn Search.best_seam(self, fork: Fork, outer_left: Size, outer_right: Size) -> (S
   }
 
   panic("each cost comes from some seam")
+}
+
+// The claims are written in these terms.
+
+// The distance between the two leaves that meet at this join's seam, after these flips.
+pub spec fn seam(tree: Tree, distances: Distances, flips: [Bool], at: Int) -> F64 {
+  claim result >= 0.0
+
+  join = tree.joins.get(at) else return 0.0
+  (left, right) = (tree.order(join.left, flips), tree.order(join.right, flips))
+  if flips.get(at) == true {
+    distances.at(right[right.size - 1], left[0])
+  } else {
+    distances.at(left[left.size - 1], right[0])
+  }
+}
+
+// The sum of the distances between a branch's neighboring leaves, after these flips. Any two
+// neighbors meet at one seam. The branch with the earliest item is added first, which only affects
+// how the sum rounds.
+pub spec fn length(tree: Tree, distances: Distances, flips: [Bool], node: Node) -> F64 {
+  decreases mergetrees.joins_needed(node)
+
+  claim result >= 0.0
+
+  :join(at) = node else return 0.0
+  join = tree.joins.get(at) else return 0.0
+  left = length(tree, distances, flips, join.left)
+  right = length(tree, distances, flips, join.right)
+  between = seam(tree, distances, flips, at)
+  if starts_on_left(tree, at) { left + between + right } else { right + between + left }
+}
+
+spec fn starts_on_left(tree: Tree, at: Int) -> Bool {
+  join = tree.joins.get(at) else return false
+  mergetrees.first_item(tree, join.left) < mergetrees.first_item(tree, join.right)
 }
