@@ -11,7 +11,7 @@
 // the same way however the tree is flipped, so a second search agrees with the first. And the order
 // that's found is only taken if its exact sum is smaller than the present one's.
 
-part proofs/cheapest, proofs/costs, proofs/layout
+part proofs/cheapest, proofs/costs, proofs/layout, proofs/tracing
 
 import math { ExactSum }
 import ../mergetrees { Node, Tree }
@@ -60,29 +60,69 @@ type Search {
   costs: List<List<F64>>,
 }
 
+// For each join, whether to flip it, and the distance across its seam after all the flips.
+data Order { flips: List<Bool>, seams: List<F64> }
+
 // Returns, for each of the tree's joins, whether to flip it.
 pub fn best_flips(tree: Tree, take distances: Distances) -> List<Bool> fails Overflow {
-  var flips = List.filled(tree.joins.size, false)
-  if tree.joins.is_empty() { return flips }
+  if tree.joins.is_empty() { return [] }
 
   forks = forks_of(tree)
   search = search_forks(tree, forks, distances)
+  shortest = search.shortest_order(tree, forks)
+
+  // Any two neighbors meet at the seam of one join, so an order's sum is that of its seams.
+  present = forks.map(fork => search.distance(fork.left.end - 1, fork.right.start))
+  if adds_up_to_less(shortest.seams, present) {
+    shortest.flips
+  } else {
+    List.filled(forks.size, false)
+  }
+}
+
+// Compares two sums with no rounding.
+pub fn adds_up_to_less(these: [F64], those: [F64]) -> Bool {
+  var saved = ExactSum.new()
+  saved.add_all(those)
+  for distance in these { saved.add(-distance) }
+  saved.value() > 0.0
+}
+
+// Works down from the root's cheapest ends, to see which flips gave them.
+fn Search.shortest_order(self, tree: Tree, forks: [Fork]) -> Order fails Overflow {
+  spec root = forks.size - 1
+
+  proved require forks.size > 0 and @has_solved(tree, forks, forks.size)
+  proved require every flips: List<Bool> {
+    @has_cost_within(forks[root], length(tree, @distances, flips, :join(root)))
+  }
+
+  claim if succeeds { is_shortest(tree, @distances, result.flips) }
+  claim if succeeds {
+    identical(result.seams, seams_of(tree, @distances, result.flips))
+  }
+
+  claim if fails { always_overflows(tree, @distances) }
 
   // The leaves that each join's order has to start and end with. A join's are set before it's
   // reached, since the join above it comes later in the list.
   var ends = List<(Size, Size)>.filled(forks.size, (0, 0))
-  ends[forks.size - 1] = search.best_ends(forks[forks.size - 1])
+  ends[forks.size - 1] = @best_ends(forks[forks.size - 1])
+  spec outermost = ends[root]
 
-  // Any two neighbors meet at the seam of one join, so an order's sum is that of its seams.
-  var saved = ExactSum.new()
+  var flips = List.filled(forks.size, false), seams = List<(Size, Size)>.filled(forks.size, (0, 0))
   for at, fork in reverse forks {
+    invariant ends.size == flips.size == seams.size == forks.size and ends[root] == outermost
+    invariant every i in at..forks.size { @is_traced(tree, forks, ends, i, flips[i], seams[i]) }
+
+    proof ends_are_set(tree, forks, self, ends, flips, seams, at)
     (first, last) = ends[at]
     is_flipped = first > last
     (outer_left, outer_right) = (min(first, last), max(first, last))
-    (inner_left, inner_right) = search.best_seam(fork, outer_left, outer_right)
+    proof earliest_items_agree(tree, forks, @leaves, at)
+    (inner_left, inner_right) = @best_seam(fork, @adds_from_left(fork), outer_left, outer_right)
     flips[at] = is_flipped
-    saved.add(search.distance(fork.left.end - 1, fork.right.start))
-    saved.add(-search.distance(inner_left, inner_right))
+    seams[at] = (inner_left, inner_right)
     if tree.joins[at].left is :join(below) {
       ends[below] = if is_flipped { (inner_left, outer_left) } else { (outer_left, inner_left) }
     }
@@ -92,7 +132,14 @@ pub fn best_flips(tree: Tree, take distances: Distances) -> List<Bool> fails Ove
     }
   }
 
-  if saved.value() > 0.0 { flips } else { List.filled(flips.size, false) }
+  prove every at in 0..forks.size {
+    identical(@step(seams[at].0, seams[at].1), seam(tree, @distances, flips, at))
+  } by {
+    order_has_its_cost(tree, forks, self, ends, flips, seams, at)
+  }
+
+  proof order_has_its_cost(tree, forks, self, ends, flips, seams, root)
+  Order { flips, seams: seams.map(((left, right)) => @distance(left, right)) }
 }
 
 // Works out every join's costs, from the lowest up.
@@ -357,9 +404,22 @@ simd fn keep_cheaper(edit best: [F64], so_far: F64, onward: [F64]) {
 // Returns the first and last leaves of the root's cheapest order. A tie goes to the outermost pair,
 // so that an order that can't be improved is left alone.
 fn Search.best_ends(self, root: Fork) -> (Size, Size) fails Overflow {
+  claim if succeeds { root.left.has(result.0) and root.right.has(result.1) }
+  claim if succeeds { cell(@costs, result.0, result.1) < F64.infinity() }
+  claim if succeeds {
+    @has_none_below(root, root.left.end, cell(@costs, result.0, result.1))
+  }
+
+  claim if fails { @has_none_below(root, root.left.end, F64.infinity()) }
+
   var best: (Size, Size)? = none, cheapest = F64.infinity()
   for first in root.left.start..root.left.end {
+    invariant @is_cost_of(root, best, cheapest) and @has_none_below(root, first, cheapest)
+
     for last in reverse root.right.start..root.right.end {
+      invariant @is_cost_of(root, best, cheapest) and @has_none_below(root, first, cheapest)
+      invariant every seen in last..root.right.end { not (cell(@costs, first, seen) < cheapest) }
+
       if @costs[first][last] < cheapest {
         cheapest = @costs[first][last]
         best = (first, last)
@@ -372,10 +432,21 @@ fn Search.best_ends(self, root: Fork) -> (Size, Size) fails Overflow {
 
 // Returns the two leaves that meet at the seam, in the cheapest order that has these ends. A tie
 // goes to the innermost pair, for the same reason.
-fn Search.best_seam(self, fork: Fork, outer_left: Size, outer_right: Size) -> (Size, Size) {
+fn Search.best_seam(
+  self,
+  fork: Fork,
+  from_left: Bool,
+  outer_left: Size,
+  outer_right: Size,
+) -> (Size, Size) {
+  proved require fork.is_valid() and fork.left.has(outer_left) and fork.right.has(outer_right)
+
+  claim fork.left.are_ends(outer_left, result.0) and fork.right.are_ends(result.1, outer_right)
+  claim cell(@costs, outer_left, outer_right)
+    == @through(from_left, outer_left, result.0, result.1, outer_right)
+
   exits = fork.left.opposite(outer_left)
   entries = fork.right.opposite(outer_right)
-  from_left = @adds_from_left(fork)
   for exit in reverse exits.start..exits.end {
     for entry in entries.start..entries.end {
       // These are the sums that find_costs made, in the same order, so one of them is exactly
@@ -391,6 +462,24 @@ fn Search.best_seam(self, fork: Fork, outer_left: Size, outer_right: Size) -> (S
 }
 
 // The claims are written in these terms.
+
+// No other flips give the whole tree a smaller sum, and this one fits in an F64.
+pub spec fn is_shortest(tree: Tree, distances: Distances, flips: [Bool]) -> Bool {
+  root = tree.root() else return flips.is_empty()
+  sum = length(tree, distances, flips, root)
+  flips.size == tree.joins.size
+    and sum.is_finite()
+    and every others: List<Bool> { sum <= length(tree, distances, others, root) }
+}
+
+pub spec fn always_overflows(tree: Tree, distances: Distances) -> Bool {
+  root = tree.root() else return false
+  every flips: List<Bool> { not length(tree, distances, flips, root).is_finite() }
+}
+
+pub spec fn seams_of(tree: Tree, distances: Distances, flips: [Bool]) -> [F64] {
+  range_list(0, tree.joins.size).map(at => seam(tree, distances, flips, at))
+}
 
 // The distance between the two leaves that meet at this join's seam, after these flips.
 pub spec fn seam(tree: Tree, distances: Distances, flips: [Bool], at: Int) -> F64 {

@@ -103,8 +103,7 @@ spec fn runs_between(items: [Size], leaves: [Size], first: Int, last: Int) -> Bo
 // What a join's cost would be with these leaves at its ends and its seam.
 spec fn Search.through(
   self,
-  tree: Tree,
-  at: Int,
+  from_left: Bool,
   outer_left: Int,
   inner_left: Int,
   inner_right: Int,
@@ -113,7 +112,7 @@ spec fn Search.through(
   left = cell(@costs, outer_left, inner_left)
   right = cell(@costs, outer_right, inner_right)
   between = @step(inner_left, inner_right)
-  if starts_on_left(tree, at) { left + between + right } else { right + between + left }
+  if from_left { left + between + right } else { right + between + left }
 }
 
 proof fn costs_are_symmetric(
@@ -152,7 +151,7 @@ proof fn no_seam_is_cheaper(
     forks[at].right.are_ends(inner_right, outer_right)
 
   claim cell(search.costs, outer_left, outer_right)
-    <= search.through(tree, at, outer_left, inner_left, inner_right, outer_right)
+    <= search.through(starts_on_left(tree, at), outer_left, inner_left, inner_right, outer_right)
 
   (join, fork) = (tree.joins[at], forks[at])
   added = as_added(tree, at, fork)
