@@ -97,6 +97,15 @@ These hold for every call that returns, whatever the distances are, and with flo
 | `:average` | It's the mean distance between its branches' items. With n items in the join, it's off by at most n × 1e-13 of the largest of those distances, if that's from 1e-11 to 1e11. |
 | `:ward` | Each use of the formula gives the textbook's square, to within 1e-13 of the square of the largest distance that it combines, if that's from 1e-12 to 1e12. |
 
+Of `order_leaves`, these are proved too.
+- It finds an order that no flips beat, by the sum of your distances between neighbors. That sum is
+  added up in F64, branch by branch. One step is checked on every call instead: that each cost that
+  the search uses belongs to a real order. It would panic otherwise.
+- It takes that order if a comparison with the present one says that it's shorter, and otherwise
+  changes nothing. That the comparison is exact is only tested.
+- It refuses the distances that `build` does. With any others, it fails only if every order's sum
+  overflows.
+
 `build` and `order_leaves` are generic, so their own few lines are proved for the item types and
 distance functions that this project passes. The code beneath them, which only sees numbers, is
 proved for any.
@@ -105,9 +114,11 @@ proved for any.
 - That Ward's formula adds up to its definition by centers, and that average and Ward heights are
   right outside those ranges. For each linkage, the tests work every join out again from the items,
   in trees of up to 3,000. Smaller ones have ties, and distances that come from no geometry.
-- That no flips beat the order that's found. The tests try every order of trees with up to 9 leaves,
-  and use a slower search on trees with 90. The search can miss a saving that's within rounding.
-- That leaves only move if their exact sum gets smaller, and that ordering again changes nothing.
 - That average linkage never overflows, and when Ward linkage does.
-- When `order_leaves` fails.
+- That the order's sum is within rounding of the smallest, however it's added up. The tests try every
+  order of trees with up to 9 leaves, and use a slower search on trees with up to 90.
+- That the comparison of two orders is exact, so that leaves only move if their true sum gets
+  smaller, and that ordering again changes nothing.
+- The rules in NOTES.md about which branch is on the left, that `members()` lists items in
+  ascending order, and that `distance` is called just once for each pair.
 - That valid calls don't panic. Indexes and sums that aren't proved are checked as the code runs.

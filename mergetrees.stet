@@ -221,9 +221,26 @@ pub fn Tree.order_leaves<T: Any, E>(edit self, items: [T], distance: fn(T, T) ->
 
   claim @is_flip_of(old self)
   claim if fails { identical(self, old self) }
+  claim if succeeds { distances.are_usable(items, distance) }
+
+  // It takes the best flips by the caller's distances, and only fails if every order overflows.
+  claim if distances.are_usable(items, distance) {
+    any measured: Distances {
+      measured.are_between(items, distance)
+        and if ordering.always_overflows(old self, measured) {
+          fails Overflow
+        } else {
+          succeeds and any flips: List<Bool> {
+            ordering.are_best(old self, measured, flips) and @has_flips(old self, flips)
+          }
+        }
+    }
+  }
 
   flips = ordering.best_flips(self, distances.measure(items, distance))
   for at, should_flip in flips {
+    invariant @has_flips(old self, flips[..at])
+
     if should_flip { @flip(at) }
   }
 }
@@ -305,6 +322,21 @@ pub spec fn Tree.is_flip_of(self, other: Tree) -> Bool {
     original = other.joins[at]
     identical(join, original)
       or identical(join, Join { ..original, left: original.right, right: original.left })
+  }
+}
+
+// Whether this is the other tree with just the joins that `flips` marks flipped.
+pub spec fn Tree.has_flips(self, other: Tree, flips: [Bool]) -> Bool {
+  @size == other.size and @joins.size == other.joins.size and every at, join in @joins {
+    original = other.joins[at]
+    identical(
+      join,
+      if flips.get(at) == true {
+        Join { ..original, left: original.right, right: original.left }
+      } else {
+        original
+      },
+    )
   }
 }
 

@@ -64,6 +64,15 @@ pub proof fn flips_keep_cut_by_gap(tree: Tree, flipped: Tree) {
   flips_keep_cuts(tree, flipped, tree.cut_at_largest_gap(), flipped.cut_at_largest_gap())
 }
 
+// The order that the claims work out for some flips is the one that `leaves` gives after them.
+pub proof fn flips_give_their_order(tree: Tree, flipped: Tree, flips: List<Bool>) {
+  require flipped.has_flips(tree, flips)
+
+  claim if tree.root() is some(root) { flipped.leaves() == tree.order(root, flips) }
+
+  if tree.root() is some(root) { branch_has_order(tree, flipped, flips, root) }
+}
+
 // By complete linkage, a join's height is exactly the distance between its branches' two farthest
 // items. `build` claims `follows` of its result.
 pub proof fn complete_height_is_farthest(tree: Tree, measured: Distances, at: Size) {
@@ -161,6 +170,18 @@ spec fn only_splits(fine: Groups, coarse: Groups) -> Bool {
     every b in 0..fine.labels.size {
       if fine.labels[a] == fine.labels[b] { coarse.labels[a] == coarse.labels[b] }
     }
+  }
+}
+
+proof fn branch_has_order(tree: Tree, flipped: Tree, flips: [Bool], node: Node) {
+  require flipped.has_flips(tree, flips), tree.has(node)
+  decreases mergetrees.joins_needed(node)
+
+  claim flipped.order(node, []) == tree.order(node, flips)
+
+  if node is :join(at) {
+    branch_has_order(tree, flipped, flips, tree.joins[at].left)
+    branch_has_order(tree, flipped, flips, tree.joins[at].right)
   }
 }
 

@@ -65,6 +65,11 @@ data Order { flips: List<Bool>, seams: List<F64> }
 
 // Returns, for each of the tree's joins, whether to flip it.
 pub fn best_flips(tree: Tree, take distances: Distances) -> List<Bool> fails Overflow {
+  claim fails == always_overflows(tree, old distances)
+  claim if succeeds {
+    result.size == tree.joins.size and are_best(tree, old distances, result)
+  }
+
   if tree.joins.is_empty() { return [] }
 
   forks = forks_of(tree)
@@ -73,6 +78,16 @@ pub fn best_flips(tree: Tree, take distances: Distances) -> List<Bool> fails Ove
 
   // Any two neighbors meet at the seam of one join, so an order's sum is that of its seams.
   present = forks.map(fork => search.distance(fork.left.end - 1, fork.right.start))
+  prove every at, fork in forks {
+    identical(
+      search.step(fork.left.end - 1, fork.right.start),
+      seam(tree, search.distances, [], at),
+    )
+  } by {
+    prove has_leaves(tree, at, fork, search.leaves)
+  }
+
+  prove identical(present, seams_of(tree, search.distances, []))
   if adds_up_to_less(shortest.seams, present) {
     shortest.flips
   } else {
@@ -462,6 +477,19 @@ fn Search.best_seam(
 }
 
 // The claims are written in these terms.
+
+// These are the flips of a shortest order if its exact sum is less than the present order's, and
+// are otherwise none at all.
+pub spec fn are_best(tree: Tree, distances: Distances, flips: [Bool]) -> Bool {
+  any shortest: List<Bool> {
+    is_shortest(tree, distances, shortest)
+      and if adds_up_to_less(seams_of(tree, distances, shortest), seams_of(tree, distances, [])) {
+        flips == shortest
+      } else {
+        not flips.has(true)
+      }
+  }
+}
 
 // No other flips give the whole tree a smaller sum, and this one fits in an F64.
 pub spec fn is_shortest(tree: Tree, distances: Distances, flips: [Bool]) -> Bool {
