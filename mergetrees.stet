@@ -86,10 +86,11 @@ fn assemble(size: Size, merges: [Merge]) -> Tree {
   for at, merge in merges {
     invariant joins.size == at and tops.size == size
     invariant branches_come_first(size, joins) and share_no_branch(joins) and sizes_add_up(joins)
-    invariant every i in 0..at { joins[i].height == merges[i].height }
     invariant are_tops(tops, merges, joins)
-    invariant are_made_from(joins, merges)
     invariant every name, top in tops { top == node_of(merges, at, name) }
+
+    // Each join has the groups and the height of the merge at its position.
+    invariant are_made_from(joins, merges)
 
     left = tops[merge.kept]
     right = tops[merge.absorbed]

@@ -65,29 +65,25 @@ fn follow_chain(take distances: Distances, linkage: Linkage) -> List<Merge> fail
   var groups = List<Size>.filled_by(size, item => item), sizes = List<Size>.filled(size, 1)
   var chain = List<Size>(), found = List<Merge>()
   while groups.size > 1 {
-    invariant distances.size() == size and are_groups(groups, size)
-    invariant groups.size + found.size == size and (size == 0 or groups.size > 0)
     invariant is_chain(chain, distances, groups)
-    invariant can_be_made(found, size) and each_group_rises(found)
-    invariant every merge in found { not groups.has(merge.absorbed) }
     invariant every merge in found {
       if groups.has(merge.kept) { none_closer(distances, groups, merge.kept, merge.height) }
     }
 
-    invariant are_numbered(found) and sizes.size == size
     invariant is_up_to_date(measured, linkage, found, groups, sizes, distances)
-    invariant are_mutually_nearest(measured, linkage, found)
+
+    // The merges so far form trees, and each was between two groups that had no nearer neighbor.
+    invariant can_be_made(found, size) and each_group_rises(found)
+    invariant are_numbered(found) and are_mutually_nearest(measured, linkage, found)
     decreases groups.size
 
     merge = next_merge(edit chain, distances, groups, found.size)
-    prove is_mutually_nearest(measured, linkage, found, found.size, merge)
     proof merges_stay_mutual(measured, linkage, found, merge)
     spec sizes_before = sizes
     spec before = distances
     spec groups_before = groups
     groups.remove(groups.find(merge.absorbed) else panic("the chain only has current groups"))
     prove every group in groups { groups_before.has(group) and group != merge.absorbed }
-    prove every group in groups_before { group == merge.absorbed or groups.has(group) }
     update_distances(edit distances, groups, sizes, merge, linkage)
     prove every from in groups {
       every to in groups {
@@ -160,10 +156,6 @@ fn nearest(distances: Distances, groups: [Size], from: Size) -> (Size, F64) {
       groups.has(best) and shortest == distances.at(from, best)
     }
 
-    invariant every i in 0..at {
-      groups[i] == from or shortest <= distances.at(from, groups[i])
-    }
-
     if group == from { continue }
     distance = distances.between(from, group)
     if distance < shortest { (best, shortest) = (group, distance) }
@@ -194,12 +186,6 @@ fn update_distances(
   }
 
   for at, group in groups {
-    invariant distances.size() == old distances.size()
-    invariant others_are_unchanged(distances, old distances, merge.kept)
-    invariant every i in 0..at {
-      is_combined(distances, old distances, sizes, merge, linkage, groups[i])
-    }
-
     invariant every i in at..groups.size {
       identical(distances.at(merge.kept, groups[i]), (old distances).at(merge.kept, groups[i]))
     }

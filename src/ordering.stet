@@ -78,14 +78,6 @@ pub fn best_flips(tree: Tree, take distances: Distances) -> List<Bool> fails Ove
 
   // Any two neighbors meet at the seam of one join, so an order's sum is that of its seams.
   present = forks.map(fork => search.distance(fork.left.end - 1, fork.right.start))
-  prove every at, fork in forks {
-    identical(
-      search.step(fork.left.end - 1, fork.right.start),
-      seam(tree, search.distances, [], at),
-    )
-  } by {
-    prove has_leaves(tree, at, fork, search.leaves)
-  }
 
   prove identical(present, seams_of(tree, search.distances, []))
   if adds_up_to_less(shortest.seams, present) {
@@ -255,6 +247,7 @@ fn Search.find_costs(edit self, fork: Fork) {
     )
 
     for start in half.start..half.end by batch_size {
+      // Every left leaf before this batch has its costs.
       invariant @is_update_of(old self, fork) and @is_solved(fork, min(start, half.end))
 
       @find_batch(fork, Range { start, end: min(start + batch_size, half.end) }, seams)
@@ -301,8 +294,6 @@ fn Search.store(edit self, top: Size, left: Size, block: [List<F64>]) {
   claim @has_stored(old self, top, left, block, block.size, 0)
 
   for row, costs in block {
-    invariant @has_stored(old self, top, left, block, row, 0)
-
     for column, cost in costs {
       invariant @has_stored(old self, top, left, block, row, column)
 
@@ -429,8 +420,6 @@ fn Search.best_ends(self, root: Fork) -> (Size, Size) fails Overflow {
 
   var best: (Size, Size)? = none, cheapest = F64.infinity()
   for first in root.left.start..root.left.end {
-    invariant @is_cost_of(root, best, cheapest) and @has_none_below(root, first, cheapest)
-
     for last in reverse root.right.start..root.right.end {
       invariant @is_cost_of(root, best, cheapest) and @has_none_below(root, first, cheapest)
       invariant every seen in last..root.right.end { not (cell(@costs, first, seen) < cheapest) }

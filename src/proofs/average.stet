@@ -21,9 +21,6 @@ pub proof fn average_is_mean(measured: Distances, a: Group, b: Group, limit: F64
   )
 
   (newer, other) = if a.step() >= b.step() { (a, b) } else { (b, a) }
-  prove every x in newer.items() {
-    every y in other.items() { measured.at(x, y) <= limit }
-  }
 
   found = apart(measured, :average, a, b)
   if newer is :union(left, right, height, _) {
@@ -32,9 +29,6 @@ pub proof fn average_is_mean(measured: Distances, a: Group, b: Group, limit: F64
     first = Side { distance: apart(measured, :average, left, other), size: weight(left) }
     second = Side { distance: apart(measured, :average, right, other), size: weight(right) }
     is_moderate(first.distance, total(measured, left, other), left.size(), other.size(), limit)
-    is_moderate(second.distance, total(measured, right, other), right.size(), other.size(), limit)
-    prove are_moderate(first, second)
-    prove identical(found, distance_to_union(:average, first, second, height, weight(other)))
     means_combine(
       found,
       first,
@@ -46,12 +40,8 @@ pub proof fn average_is_mean(measured: Distances, a: Group, b: Group, limit: F64
     )
 
     sum = total(measured, a, b)
-    prove identical(sum, total(measured, left, other) + total(measured, right, other))
-    prove newer.size() == weight(left) + weight(right)
-    prove is_near_mean(found, sum, newer.size(), other.size(), limit)
     sides_swap(found, sum, newer.size(), other.size(), limit)
   } else {
-    prove measured.at(a.items()[0], b.items()[0]) == found
     prove 0.0 <= found <= limit
     prove is_near_mean(found, found, 1, 1, limit)
   }
@@ -67,8 +57,6 @@ proof fn sides_swap(found: F64, sum: F64, a_size: Int, b_size: Int, limit: F64) 
   require is_near_mean(found, sum, a_size, b_size, limit)
 
   claim is_near_mean(found, sum, b_size, a_size, limit)
-
-  prove identical(F64(a_size) * F64(b_size), F64(b_size) * F64(a_size))
 }
 
 // A weighted mean is no further out than the worse of its parts, plus its own rounding.
@@ -96,7 +84,6 @@ proof fn means_combine(
   count = a.size + b.size + third_size
   slack = F64(count) * limit * 1e-13
   slack_grows(a.size + third_size, count, limit)
-  slack_grows(b.size + third_size, count, limit)
   (a_mean, b_mean) = (a_total / (i * k), b_total / (j * k))
   mean_is_bounded(a.distance, a_total, i, k, F64(a.size + third_size) * limit * 1e-13, slack, limit)
   mean_is_bounded(b.distance, b_total, j, k, F64(b.size + third_size) * limit * 1e-13, slack, limit)
@@ -153,9 +140,7 @@ proof fn means_weigh_sums(a: F64, b: F64, i: F64, j: F64, k: F64, limit: F64) {
   claim 0.0 <= a + b <= 1e40
 
   mean_gives_sum(a, i, k, limit)
-  mean_gives_sum(b, j, k, limit)
   near_sums_combine(a / k, b / k, a / (i * k), b / (j * k), i, j, limit)
-  divides_in_turn(a, b, i + j, k)
   mean = (a + b) / ((i + j) * k)
   between = (a / k + b / k) / (i + j)
   both_are_near(mean, between, of_means, limit)
@@ -178,13 +163,6 @@ proof fn near_sums_combine(a: F64, b: F64, x: F64, y: F64, i: F64, j: F64, limit
   claim ((a + b) / (i + j) - (i * x + j * y) / (i + j)).abs() <= limit * 5e-15
   claim 0.0 <= (a + b) / (i + j) <= 1.4 * limit
   claim ((i * x + j * y) / (i + j)).abs() <= 1e12
-}
-
-proof fn divides_in_turn(a: F64, b: F64, n: F64, k: F64) {
-  require 1.0 <= n <= 3e9, 1.0 <= k <= 1e9, 0.0 <= a <= 1e40, 0.0 <= b <= 1e40
-
-  claim ((a + b) / (n * k) - (a / k + b / k) / n).abs() <= (a / k + b / k) / n * 2e-15 + 1e-29
-  claim 0.0 <= (a + b) / (n * k) <= 1e41
 }
 
 proof fn both_are_near(a: F64, between: F64, b: F64, limit: F64) {

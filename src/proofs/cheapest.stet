@@ -65,7 +65,6 @@ proof fn lower_forks_stay_solved(
       as_added(tree, lower, forks[lower]).left.end,
     )
   } by {
-    prove is_clear_of(forks[lower], forks[at])
     stays_solved(before, after, as_added(tree, lower, forks[lower]), forks[lower].whole())
   }
 }
@@ -129,11 +128,6 @@ proof fn costs_are_symmetric(
     branch.are_ends(a, b)
 
   claim identical(cell(search.costs, a, b), cell(search.costs, b, a))
-
-  if node is :join(at) {
-    fork = as_added(tree, at, forks[at])
-    prove search.is_solved(fork, fork.left.end)
-  }
 }
 
 proof fn no_seam_is_cheaper(
@@ -173,6 +167,7 @@ proof fn three_keep_order(a: F64, more_a: F64, between: F64, b: F64, more_b: F64
 
   claim a + between + b <= more_a + between + more_b
 
+  // The prover follows a change to one side of a sum at a time.
   sums_keep_order(a, more_a, between)
   sums_keep_order(a + between, more_a + between, b)
   sums_keep_order(b, more_b, more_a + between)
@@ -199,7 +194,6 @@ proof fn no_order_is_shorter(
 
   if node is :join(at) {
     (join, fork) = (tree.joins[at], forks[at])
-    prove has_leaves(tree, at, fork, search.leaves)
     no_order_is_shorter(tree, forks, search, flips, join.left, fork.left)
     no_order_is_shorter(tree, forks, search, flips, join.right, fork.right)
     left = ends_of(tree, forks, flips, join.left, fork.left.start)
@@ -238,5 +232,4 @@ proof fn root_has_cost_within(tree: Tree, forks: [Fork], search: Search, flips: 
   (first, last) = ends_of(tree, forks, flips, :join(forks.size - 1), root.left.start)
   no_order_is_shorter(tree, forks, search, flips, :join(forks.size - 1), root.whole())
   costs_are_symmetric(tree, forks, search, :join(forks.size - 1), root.whole(), first, last)
-  prove cell(search.costs, min(first, last), max(first, last)) <= limit
 }

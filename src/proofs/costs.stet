@@ -180,10 +180,6 @@ proof fn both_steps_are_cheapest(
       }
     }
   } by {
-    prove identical(
-      seams[exit - fork.left.start][entry - fork.right.start],
-      search.step(exit, entry),
-    )
     sums_keep_order(
       to_enter[entry - fork.right.start],
       cell(search.costs, first, exit) + search.step(exit, entry),

@@ -81,8 +81,6 @@ proof fn forks_are_laid_out(tree: Tree, forks: [Fork], leaves: [Size]) {
   prove every at in 0..forks.size {
     every lower in 0..at { is_clear_of(forks[lower], forks[at]) }
   } by {
-    fork_has_leaves(tree, forks, leaves, lower)
-    fork_has_leaves(tree, forks, leaves, at)
     seam_is_outside(tree, leaves, lower, forks[lower], at, forks[at])
   }
 }
@@ -99,8 +97,6 @@ proof fn fork_has_leaves(tree: Tree, forks: [Fork], leaves: [Size], at: Size) {
     above = mergetrees.join_above(tree, at)
     fork_has_leaves(tree, forks, leaves, above)
   }
-
-  prove holds(leaves, forks[at].whole(), tree.order(:join(at), []))
 }
 
 proof fn seam_is_outside(
@@ -118,12 +114,6 @@ proof fn seam_is_outside(
 
   seam = outer.right.start
   if not is_clear_of(inner, outer) {
-    items = tree.order(:join(lower), [])
-    prove holds(leaves, inner.whole(), items)
-    prove items[seam - 1 - inner.left.start] == leaves[seam - 1]
-      and items[seam - inner.left.start] == leaves[seam]
-    prove tree.order(tree.joins[at].left, [])[seam - 1 - outer.left.start] == leaves[seam - 1]
-    prove tree.order(tree.joins[at].right, [])[0] == leaves[seam]
     mergetrees.meet_at_one_join(tree, lower, at, leaves[seam - 1], leaves[seam])
   }
 }

@@ -34,16 +34,6 @@ pub proof fn only_first_is_left(merges: [Merge], size: Int) {
   }
 }
 
-proof fn keeps_order(sorted: [Merge], found: [Merge], size: Int, at: Int, name: Int) {
-  require is_sorting(sorted, found, size), 0 <= at < sorted.size, involves(sorted[at], name)
-
-  claim every i, merge in sorted {
-    if involves(merge, name) {
-      (i < at) == (merge.step < sorted[at].step) and (i > at) == (merge.step > sorted[at].step)
-    }
-  }
-}
-
 // A group only depends on which of its own merges have been made, and not on the others' order.
 proof fn same_group(sorted: [Merge], found: [Merge], size: Int, made: Int, steps: Int, name: Int) {
   require is_sorting(sorted, found, size), 0 <= made <= sorted.size, 0 <= steps <= found.size
@@ -60,36 +50,10 @@ proof fn same_group(sorted: [Merge], found: [Merge], size: Int, made: Int, steps
   } else if steps > 0 and found[steps - 1].kept != name {
     same_group(sorted, found, size, made, steps - 1, name)
   } else if steps > 0 {
-    prove any merge in sorted { merge.step == steps - 1 }
-    prove made > 0
     last = sorted[made - 1]
-    keeps_order(sorted, found, size, made - 1, name)
-    keeps_order(sorted, found, size, made - 1, last.absorbed)
-    prove last.step == steps - 1
     same_group(sorted, found, size, made - 1, steps - 1, name)
     same_group(sorted, found, size, made - 1, steps - 1, last.absorbed)
-  } else {
-    prove made == 0
   }
-}
-
-proof fn is_symmetric(
-  measured: Distances,
-  linkage: Linkage,
-  found: [Merge],
-  made: Int,
-  a: Int,
-  b: Int,
-) {
-  require 0 <= made <= found.size, are_numbered(found), a != b
-
-  claim identical(
-    apart_after(measured, linkage, found, made, a, b),
-    apart_after(measured, linkage, found, made, b, a),
-  )
-
-  step_is_own(found, made, a)
-  step_is_own(found, made, b)
 }
 
 // When the chain merged a, b was either whole or in parts. None of those was nearer to a than that
@@ -121,7 +85,6 @@ proof fn is_no_nearer(
 
   size = measured.size()
   step = sorted[at].step
-  keeps_order(sorted, found, size, at, a)
   same_group(sorted, found, size, at, step, a)
   if made > 0 and sorted[made - 1].kept != b {
     is_no_nearer(measured, linkage, sorted, found, at, a, made - 1, b)
@@ -131,14 +94,11 @@ proof fn is_no_nearer(
     step_is_own(found, step, a)
     prove second.step() > first.step()
   } else {
-    if made > 0 { keeps_order(sorted, found, size, made - 1, b) }
     same_group(sorted, found, size, made, step, b)
-    prove every i in 0..step { found[i].absorbed != b } by {
-      prove any merge in sorted { merge.step == i }
-    }
+    prove every i in 0..step { found[i].absorbed != b }
 
+    // b was whole at that step, so the merge was no higher than the distance to it.
     prove is_mutually_nearest(measured, linkage, found, step, found[step])
-    is_symmetric(measured, linkage, found, step, a, b)
   }
 }
 
@@ -167,14 +127,7 @@ proof fn pair_is_no_closer(
   if earlier is some(offset) {
     pair_is_no_closer(measured, linkage, sorted, found, made, a, b, made + offset)
   } else {
-    prove every i in made..sorted.size {
-      if involves(sorted[i], a) or involves(sorted[i], b) { sorted[i].step >= sorted[at].step }
-    } by {
-      prove identical(sorted[made..][i - made], sorted[i])
-    }
-
     (merged, other) = if involves(sorted[at], a) { (a, b) } else { (b, a) }
-    keeps_order(sorted, found, measured.size(), at, merged)
     same_group(sorted, found, measured.size(), at, sorted[at].step, merged)
     same_group(sorted, found, measured.size(), made, sorted[at].step, merged)
     is_no_nearer(measured, linkage, sorted, found, at, merged, made, other)
@@ -195,11 +148,8 @@ proof fn sorted_are_closest(
   size = measured.size()
   only_first_is_left(sorted, size)
   prove every made, merge in sorted { is_closest(measured, linkage, sorted, made, merge) } by {
-    keeps_order(sorted, found, size, made, merge.kept)
-    keeps_order(sorted, found, size, made, merge.absorbed)
     same_group(sorted, found, size, made, merge.step, merge.kept)
     same_group(sorted, found, size, made, merge.step, merge.absorbed)
-    prove is_mutually_nearest(measured, linkage, found, merge.step, found[merge.step])
     prove every a in 0..size {
       every b in 0..size {
         if a != b and not is_absorbed(a, sorted, made) and not is_absorbed(b, sorted, made) {

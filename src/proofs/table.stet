@@ -60,9 +60,6 @@ proof fn groups_after_merge(found: [Merge], merge: Merge, name: Int) {
       before
     },
   )
-
-  earlier_groups_stay(found, merge, found.size, name)
-  earlier_groups_stay(found, merge, found.size, merge.absorbed)
 }
 
 proof fn merges_stay_mutual(measured: Distances, linkage: Linkage, found: [Merge], merge: Merge) {
@@ -77,13 +74,6 @@ proof fn merges_stay_mutual(measured: Distances, linkage: Linkage, found: [Merge
   } by {
     prove is_mutually_nearest(measured, linkage, found, at, longer[at])
     earlier_groups_stay(found, merge, at, longer[at].kept)
-    earlier_groups_stay(found, merge, at, longer[at].absorbed)
-    prove every name in 0..measured.size() {
-      identical(group_of(longer, at, name), group_of(found, at, name))
-        and is_absorbed(name, longer, at) == is_absorbed(name, found, at)
-    } by {
-      earlier_groups_stay(found, merge, at, name)
-    }
   }
 }
 
@@ -120,13 +110,6 @@ proof fn table_stays_up_to_date(
   claim is_up_to_date(measured, linkage, found + [merge], new_groups, new_sizes, after)
 
   longer = found + [merge]
-  prove every name in 0..sizes.size {
-    new_groups.has(name) != is_absorbed(name, longer, longer.size)
-  } by {
-    prove longer[found.size].absorbed == merge.absorbed
-    prove is_absorbed(name, longer, longer.size)
-      == (name == merge.absorbed or is_absorbed(name, found, found.size))
-  }
 
   prove every name in 0..sizes.size {
     if new_groups.has(name) {
@@ -143,24 +126,9 @@ proof fn table_stays_up_to_date(
       }
     }
   } by {
-    groups_after_merge(found, merge, a)
-    groups_after_merge(found, merge, b)
     if a == merge.kept or b == merge.kept {
       other = if a == merge.kept { b } else { a }
       step_is_own(found, found.size, other)
-      prove identical(
-        before.at(merge.kept, other),
-        apart_after(measured, linkage, found, found.size, merge.kept, other),
-      )
-      prove identical(
-        before.at(merge.absorbed, other),
-        apart_after(measured, linkage, found, found.size, merge.absorbed, other),
-      )
-      prove sizes[other] == model.weight(group_of(found, found.size, other))
-      prove sizes[merge.kept] == model.weight(group_of(found, found.size, merge.kept))
-      prove sizes[merge.absorbed] == model.weight(group_of(found, found.size, merge.absorbed))
-      prove is_combined(after, before, sizes, merge, linkage, other)
-      prove identical(after.at(a, b), after.at(merge.kept, other))
     }
   }
 }

@@ -117,7 +117,6 @@ proof fn order_has_its_cost(
   }
 
   between = search.step(inner_left, inner_right)
-  prove identical(between, seam(tree, search.distances, flips, at))
   (left_cost, right_cost) =
     (cell(search.costs, outer_left, inner_left), cell(search.costs, outer_right, inner_right))
   left_length = length(tree, search.distances, flips, join.left)
@@ -132,7 +131,4 @@ proof fn equal_parts_add_alike(a: F64, other_a: F64, between: F64, b: F64, other
   require 0.0 <= a == other_a, 0.0 <= between, 0.0 <= b == other_b
 
   claim a + between + b == other_a + between + other_b
-
-  three_keep_order(a, other_a, between, b, other_b)
-  three_keep_order(other_a, a, between, other_b, b)
 }
