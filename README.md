@@ -107,8 +107,8 @@ Of `order_leaves`, these are proved too.
   overflows.
 
 `build` and `order_leaves` are generic, so their own few lines are proved for the item types and
-distance functions that this project passes. The code beneath them, which only sees numbers, is
-proved for any.
+distance functions that this project passes. One of those looks its answers up in any table, and may
+fail. None has side effects. The code beneath them, which only sees numbers, is proved for any.
 
 ## What's only tested
 - That Ward's formula adds up to its definition by centers, and that average and Ward heights are

@@ -1,9 +1,23 @@
 // Rules that compare several calls, or that follow from a call's claims. This file is only here for
 // its proofs, and the package's users can't import it.
 
-import ./mergetrees { Groups, Join, Node, Tree }
+import ./mergetrees { Groups, Join, Linkage, Node, Tree }
 import ./src/distances { Distances }
 import ./src/model
+
+pub data Unmeasured {}
+
+// Generic code is only proved for the distance functions that it's passed. So these two pass one
+// that can give any number for any pair, or fail.
+pub fn build_by_any(items: [Int], linkage: Linkage, table: Map<(Int, Int), F64>) -> Tree {
+  mergetrees.build(items, linkage, (a, b) => table.get((a, b)) else fail Unmeasured {})
+}
+
+pub fn order_by_any(edit tree: Tree, items: [Int], table: Map<(Int, Int), F64>) {
+  require items.size == tree.size
+
+  tree.order_leaves(items, (a, b) => table.get((a, b)) else fail Unmeasured {})
+}
 
 // A finer cut only splits the groups of a coarser one. Each way to cut claims `is_cut` of its
 // result, so this covers any two of them.
