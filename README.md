@@ -91,11 +91,11 @@ These hold for every call that returns, whatever the distances are, and with flo
   groups here means the one that Lance and Williams's formula gives, join by join, from your own
   distances and the groups' true sizes. The proofs tie that to each linkage this far:
 
-| Linkage | What's proved of a join's height |
+| Linkage | What's proved of a join's height, for up to a billion items |
 |-|-|
 | `:complete` | It's exactly the distance between its branches' two farthest items. So a cut never groups two items that are farther apart than its height. |
-| `:average` | It's the mean distance between its branches' items. With n items in the join, it's off by at most n × 1e-13 of the largest of those distances, if that's from 1e-11 to 1e11. |
-| `:ward` | Each use of the formula gives the textbook's square, to within 1e-13 of the square of the largest distance that it combines, if that's from 1e-12 to 1e12. |
+| `:average` | It's the mean distance between its branches' items. With n items in the join, it's off by at most n × 1e-13 times the largest of those distances, if that's from 1e-11 to 1e11. |
+| `:ward` | Each single use of the formula gives the textbook's answer. Its square is off by at most 1e-13 times that of the largest distance that went in, if that's from 1e-12 to 1e12. |
 
 Of `order_leaves`, these are proved too.
 - It finds an order that no flips beat, by the sum of your distances between neighbors. That sum is
@@ -103,8 +103,8 @@ Of `order_leaves`, these are proved too.
   the search uses belongs to a real order. It would panic otherwise.
 - It takes that order if a comparison with the present one says that it's shorter, and otherwise
   changes nothing. That the comparison is exact is only tested.
-- It refuses the distances that `build` does. With any others, it fails only if every order's sum
-  overflows.
+- It refuses the distances that `build` does. If there's none, and your function doesn't fail, it
+  fails just when every order's sum overflows.
 
 `build` and `order_leaves` are generic, so their own few lines are proved for the item types and
 distance functions that this project passes. One of those looks its answers up in any table, and may
@@ -115,10 +115,11 @@ fail. None has side effects. The code beneath them, which only sees numbers, is 
   right outside those ranges. For each linkage, the tests work every join out again from the items,
   in trees of up to 3,000. Smaller ones have ties, and distances that come from no geometry.
 - That average linkage never overflows, and when Ward linkage does.
-- That the order's sum is within rounding of the smallest, however it's added up. The tests try every
-  order of trees with up to 9 leaves, and use a slower search on trees with up to 90.
+- That the order's sum is within rounding of the smallest, however it's added up. The tests try
+  every order of trees with up to 9 leaves, and use a slower search on trees with up to 90.
 - That the comparison of two orders is exact, so that leaves only move if their true sum gets
   smaller, and that ordering again changes nothing.
+- That a failure names the right pair, or is the one that your function gave.
 - The rules in NOTES.md about which branch is on the left, that `members()` lists items in
   ascending order, and that `distance` is called just once for each pair.
 - That valid calls don't panic. Indexes and sums that aren't proved are checked as the code runs.
