@@ -125,6 +125,14 @@ test "a saving is taken even if it's too small to show in the rounded total" {
   expect tree.leaves() == [0, 2, 1, 3, 4]
 }
 
+test "one item that's far away doesn't keep the others out of order" {
+  // From 1e20, the other three are all at the same F64 distance.
+  points = [4.0, 0.0, 24.0, 1e20]
+  var tree = on_line(points)
+  tree.order_leaves(points, apart)
+  expect tree.leaves().map(item => points[item]) == [0.0, 4.0, 24.0, 1e20]
+}
+
 test "a failure leaves the tree as it was" {
   points = [10.0, 0.0, 11.0, 3.0, 30.0]
   var tree = on_line(points)
