@@ -3,7 +3,8 @@ import mergetrees { BadDistance, Linkage, Node, Overflow, Tree }
 import random
 import ./flipping { expect_same_groups }
 import ./samples {
-  Count, Fractions, apart, arbitrary_table, fractional_table, from_table, on_line, positions,
+  Count, Fractions, apart, arbitrary_table, fractional_table, from_table, island_table, on_line,
+  positions,
 }
 
 type Few = Int where 0 <= it <= 9
@@ -53,6 +54,36 @@ test "a tree of several batches is as cheap with distances that aren't whole num
   original = flipped_at_random(from_table(table, :ward), 3)
   costs = cheapest_orders(original, :join(68), table).values()
   expect_as_cheap(ordered(original, table), table, costs)
+}
+
+test "a distance that no order can avoid hides no saving" (seed: Int, size: Few, linkage: Linkage) {
+  table = each(island_table(seed, size, 1e20), fractional_table(seed, size, each(Fractions.all)))
+  built = from_table(each(table, arbitrary_table(seed ^ 1, size, 50)), linkage)
+  original = flipped_at_random(built, seed)
+  root = original.root() else return
+  found = steps(table, ordered(original, table).leaves())
+
+  // Every order steps once from each join's left branch to its right one, or back.
+  unavoidable = original.joins.map(join => {
+    rights = original.leaves_under(join.right)
+    across = original.leaves_under(join.left).flat_map(a => rights.map(b => table[a][b]))
+    across.min() else panic("a branch has a leaf")
+  })
+
+  for order in all_orders(original, root) {
+    other = steps(table, order)
+    rounding = exact_difference(other, unavoidable) * F64(size) * F64.epsilon()
+    expect exact_difference(found, other) <= rounding
+  }
+}
+
+test "islands are ordered just as well however far apart they are" (seed: Int, linkage: Linkage) {
+  size = each(5, 16, 60)
+  table = island_table(seed, size, 1e6)
+  far_table = island_table(seed, size, each(1e18, 1e300, F64.max_value()))
+  original = from_table(table, linkage)
+  expect cost(table, ordered(original, far_table).leaves())
+    == cost(table, ordered(original, table).leaves())
 }
 
 test "scaling the distances doesn't change the order" (seed: Int, size: Count, linkage: Linkage) {
@@ -110,8 +141,8 @@ test "leaves only move if that makes their exact sum smaller" {
     for step in 0..64 {
       if step > 0 { tree.flip(u8(step).trailing_zeros()) }
       after = ordered(tree, table)
-      saved = steps(table, tree.leaves()) + steps(table, after.leaves()).map(distance => -distance)
-      expect after.joins == tree.joins or math.exact_sum(saved) > 0.0
+      saved = exact_difference(steps(table, tree.leaves()), steps(table, after.leaves()))
+      expect after.joins == tree.joins or saved > 0.0
     }
   }
 }
@@ -183,6 +214,11 @@ fn cost(table: [List<F64>], order: [Size]) -> F64 {
 // The distance from each leaf to the next.
 fn steps(table: [List<F64>], order: [Size]) -> List<F64> {
   List.filled_by(order.size - 1, at => table[order[at]][order[at + 1]])
+}
+
+// One sum less another, which is only rounded at the end.
+fn exact_difference(these: [F64], those: [F64]) -> F64 {
+  math.exact_sum(these + those.map(distance => -distance))
 }
 
 fn all_orders(tree: Tree, node: Node) -> List<List<Size>> {

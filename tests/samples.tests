@@ -42,6 +42,17 @@ pub fn fractional_table(seed: Int, count: Size, kind: Fractions) -> List<List<F6
   })
 }
 
+// Each item is on one of three islands. Two on the same island are a whole number below 100 apart,
+// and any others are `far` apart.
+pub fn island_table(seed: Int, count: Size, far: F64) -> List<List<F64>> {
+  var rng = random.new(seed ^ 1)
+  islands = List.filled_by(count, _ => rng.below(3))
+  near = arbitrary_table(seed, count, 100)
+  positions(count).map(a => positions(count).map(b => {
+    if islands[a] == islands[b] { near[a][b] } else { far }
+  }))
+}
+
 fn symmetric_table(count: Size, next_distance: fn() -> F64) -> List<List<F64>> {
   var table = List.filled(count, List.filled(count, 0.0))
   for a in 0..count {
