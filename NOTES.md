@@ -8,7 +8,10 @@
   give heights in the same units, so two single items join at the distance between them.
 - **How alike is "as alike as possible"?** We take it to mean that no other choice of flips has a
   smaller sum of distances between neighboring leaves. The search adds in F64, so with n items it
-  can miss a saving of up to about n × 2e-16 of the total. Adding exactly would be far slower.
+  can miss a saving of up to about n × 2e-16 of the order's excess, which README.md defines. That
+  shows if some scattered pairs have a huge stand-in distance, and every order has to take one of
+  them. With item 0 at 89, 60 and 21 from three others that are 1e20 apart, average linkage's order
+  uses the 89 where the 60 would do. A stand-in of 1e9 works. Adding exactly would be far slower.
 
 ## Rules that must always hold
 1. Every item is exactly one leaf.
@@ -18,7 +21,7 @@
 5. Each join is of the two closest groups, and its height is the distance between them.
 6. A cut gives what was asked for: that many groups, or the groups as they are at that height.
 7. Once the leaves are ordered, no flips could bring neighbors closer in total, beyond the rounding
-   of that total.
+   of the order's excess.
 8. Ordering only moves leaves if that makes the exact total smaller, so it leaves alone an order
    that can't be improved. Ordering again by the same distances changes nothing.
 

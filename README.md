@@ -57,10 +57,14 @@ A cut returns `Groups`, which has a `count`, the `labels` that give each item's 
 `members()`, which lists each group's items. Groups are numbered from 0, in the order of their first
 items.
 
+Every order steps once between each join's branches, so it pays at least the smallest distance
+between them. `order_leaves` ranks orders by their *excess*, which is the rest of their sum. So an
+item or a group that's very far from all the others doesn't drown out the differences among them.
+
 | Failure | When |
 |-|-|
 | `BadDistance` | A distance is negative, infinite or NaN. It names the pair. |
-| `Overflow` | A Ward distance, or the sum along the best order, is too large for an F64. |
+| `Overflow` | A Ward distance, or the excess of every order, is too large for an F64. |
 | `BadCut` | The height is NaN, or the count isn't from 1 to the number of items. An empty tree takes a count of 0. |
 
 Passing a node or a join that the tree doesn't have, or the wrong number of items, panics.
@@ -98,13 +102,13 @@ These hold for every call that returns, whatever the distances are, and with flo
 | `:ward` | Each single use of the formula gives the textbook's answer. Its square is off by at most 1e-13 times that of the largest distance that went in, if that's from 1e-12 to 1e12. |
 
 Of `order_leaves`, these are proved too.
-- It finds an order that no flips beat, by the sum of your distances between neighbors. That sum is
-  added up in F64, branch by branch. One step is checked on every call instead: that each cost that
-  the search uses belongs to a real order. It would panic otherwise.
+- It finds an order whose excess no flips beat, by your distances. The excess is added up in F64,
+  branch by branch. Two things are checked on every call instead: that each cost that the search
+  uses belongs to a real order, and that none is negative. It would panic otherwise.
 - It takes that order if a comparison with the present one says that it's shorter, and otherwise
   changes nothing. That the comparison is exact is only tested.
 - It refuses the distances that `build` does. If there's none, and your function doesn't fail, it
-  fails just when every order's sum overflows.
+  fails just when every order's excess overflows.
 
 `build` and `order_leaves` are generic, so their own few lines are proved for the item types and
 distance functions that this project passes. One of those looks its answers up in any table, and may
@@ -115,7 +119,7 @@ fail. None has side effects. The code beneath them, which only sees numbers, is 
   right outside those ranges. For each linkage, the tests work every join out again from the items,
   in trees of up to 3,000. Smaller ones have ties, and distances that come from no geometry.
 - That average linkage never overflows, and when Ward linkage does.
-- That the order's sum is within rounding of the smallest, however it's added up. The tests try
+- That the order's exact sum is the smallest, but for the rounding of its excess. The tests try
   every order of trees with up to 9 leaves, and use a slower search on trees with up to 90.
 - That the comparison of two orders is exact, so that leaves only move if their true sum gets
   smaller, and that ordering again changes nothing.

@@ -224,7 +224,8 @@ pub fn Tree.order_leaves<T: Any, E>(edit self, items: [T], distance: fn(T, T) ->
   claim if fails { identical(self, old self) }
   claim if succeeds { distances.are_usable(items, distance) }
 
-  // It takes the best flips by the caller's distances, and only fails if every order overflows.
+  // It takes the best flips by the caller's distances, and only fails if every order's excess
+  // overflows. That's its sum, less the smallest distance between each join's branches.
   claim if distances.are_usable(items, distance) {
     any measured: Distances {
       measured.are_between(items, distance)

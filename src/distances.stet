@@ -76,6 +76,28 @@ pub inline fn Distances.set(edit self, a: Size, b: Size, distance: Distance) {
   @rows[min(a, b)][max(a, b) - min(a, b) - 1] = distance
 }
 
+// Returns the smallest distance from one of these items to one of those, or infinity if either list
+// is empty.
+pub fn Distances.least_between(self, these: [Size], those: [Size]) -> F64 {
+  claim every a in these {
+    every b in those { result <= @at(a, b) }
+  }
+
+  claim result == F64.infinity() or any a in these {
+    any b in those { result == @at(a, b) }
+  }
+
+  var least = F64.infinity()
+  for a in these {
+    for b in those {
+      distance = @between(a, b)
+      if distance < least { least = distance }
+    }
+  }
+
+  least
+}
+
 // What `between` returns, with a value for any two numbers.
 pub spec fn Distances.at(self, a: Int, b: Int) -> F64 {
   if 0 <= a < b < @rows.size {

@@ -7,6 +7,10 @@
 //
 // Leaves are named here by their places in the present order, so that each branch is a range.
 //
+// Every order steps once between each join's branches, so it pays at least the smallest distance
+// between them. A cost only counts what's paid beyond that, which we call the excess. That ranks
+// orders as their sums do, and keeps a huge distance that they all pay from swamping the rest.
+//
 // Costs are rounded, and two things keep that from moving leaves for no gain. Each cost is added up
 // the same way however the tree is flipped, so a second search agrees with the first. And the order
 // that's found is only taken if its exact sum is smaller than the present one's.
@@ -16,7 +20,7 @@ part proofs/cheapest, proofs/costs, proofs/layout, proofs/tracing
 import math { ExactSum }
 import ../mergetrees { Node, Tree }
 import ./chain { Overflow }
-import ./distances { Distances }
+import ./distances { Distance, Distances }
 
 // This many rows of costs are worked out together, so that each row that they read is only fetched
 // from memory once. It doesn't change the result.
@@ -46,10 +50,10 @@ fn Branch.halves(self) -> List<Range> {
   if @middle == @end { [first] } else { [first, Range { start: @middle, end: @end }] }
 }
 
-// A join's two branches.
-data Fork { left: Branch, right: Branch }
+// A join's two branches, and the smallest distance from a leaf of one to a leaf of the other.
+data Fork { left: Branch, right: Branch, least: F64 }
 
-fn Fork.swapped(self) -> Fork { Fork { left: @right, right: @left } }
+fn Fork.swapped(self) -> Fork { Fork { ..self, left: @right, right: @left } }
 
 type Search {
   // The item at each place.
@@ -72,7 +76,7 @@ pub fn best_flips(tree: Tree, take distances: Distances) -> List<Bool> fails Ove
 
   if tree.joins.is_empty() { return [] }
 
-  forks = forks_of(tree)
+  forks = forks_of(tree, distances)
   search = search_forks(tree, forks, distances)
   shortest = search.shortest_order(tree, forks)
 
@@ -101,7 +105,7 @@ fn Search.shortest_order(self, tree: Tree, forks: [Fork]) -> Order fails Overflo
 
   proved require forks.size > 0 and @has_solved(tree, forks, forks.size)
   proved require every flips: List<Bool> {
-    @has_cost_within(forks[root], length(tree, @distances, flips, :join(root)))
+    @has_cost_within(forks[root], excess(tree, @distances, flips, :join(root)))
   }
 
   claim if succeeds { is_shortest(tree, @distances, result.flips) }
@@ -152,12 +156,13 @@ fn Search.shortest_order(self, tree: Tree, forks: [Fork]) -> Order fails Overflo
 // Works out every join's costs, from the lowest up.
 fn search_forks(tree: Tree, forks: [Fork], take distances: Distances) -> Search {
   proved require are_forks(tree, forks) and forks.size > 0
+  proved require have_their_least(tree, distances, forks)
 
   claim identical(result.distances, old distances) and result.has_solved(tree, forks, forks.size)
   claim every flips: List<Bool> {
     result.has_cost_within(
       forks[forks.size - 1],
-      length(tree, old distances, flips, :join(forks.size - 1)),
+      excess(tree, old distances, flips, :join(forks.size - 1)),
     )
   } by {
     root_has_cost_within(tree, forks, result, flips)
@@ -179,21 +184,25 @@ fn search_forks(tree: Tree, forks: [Fork], take distances: Distances) -> Search 
   search
 }
 
-// Returns where each join's leaves are in the present order.
-fn forks_of(tree: Tree) -> List<Fork> {
-  claim are_forks(tree, result)
+// Returns where each join's leaves are in the present order, and how close its branches come.
+fn forks_of(tree: Tree, distances: Distances) -> List<Fork> {
+  claim are_forks(tree, result) and have_their_least(tree, distances, result)
 
   var starts = List<Size>.filled(tree.joins.size, 0), forks = List<Fork>()
   for at, join in reverse tree.joins {
     invariant starts.size == tree.joins.size and forks.size == starts.size - at
     invariant starts.is_empty() or starts[starts.size - 1] == 0
     invariant every i in at..starts.size { is_fork_at(tree, i, starts, forks[starts.size - 1 - i]) }
+    invariant every i in at..starts.size {
+      identical(forks[starts.size - 1 - i].least, least_seam(tree, distances, i))
+    }
 
     left = branch_at(tree, join.left, starts[at])
     right = branch_at(tree, join.right, left.end)
     if join.left is :join(below) { starts[below] = left.start }
     if join.right is :join(below) { starts[below] = right.start }
-    forks.push(Fork { left, right })
+    least = distances.least_between(tree.leaves_under(join.left), tree.leaves_under(join.right))
+    forks.push(Fork { left, right, least })
   }
 
   forks.reversed()
@@ -215,6 +224,13 @@ fn Search.distance(self, a: Size, b: Size) -> F64 {
   @distances.between(@leaves[a], @leaves[b])
 }
 
+// What it costs to step between these leaves, one in each of the fork's branches.
+fn Search.seam_cost(self, fork: Fork, a: Size, b: Size) -> Distance {
+  claim identical(result, beyond(@step(a, b), fork.least))
+
+  @distance(a, b) - fork.least
+}
+
 // A join's costs are added up starting from the branch that has its earliest item.
 fn Search.adds_from_left(self, fork: Fork) -> Bool {
   @earliest_item(fork.left) < @earliest_item(fork.right)
@@ -233,9 +249,9 @@ fn Search.find_costs(edit self, fork: Fork) {
 
   claim @is_update_of(old self, fork) and @is_solved(fork, fork.left.end)
 
-  Fork { left, right } = fork
+  Fork { left, right, .. } = fork
   seams = List.filled_by(left.all().size(), a => {
-    List.filled_by(right.all().size(), b => @distance(left.start + a, right.start + b))
+    List<F64>.filled_by(right.all().size(), b => @seam_cost(fork, left.start + a, right.start + b))
   })
 
   prove @are_seams(fork, seams)
@@ -447,7 +463,7 @@ fn Search.best_seam(
 
   claim fork.left.are_ends(outer_left, result.0) and fork.right.are_ends(result.1, outer_right)
   claim cell(@costs, outer_left, outer_right)
-    == @through(from_left, outer_left, result.0, result.1, outer_right)
+    == @through(fork, from_left, outer_left, result.0, result.1, outer_right)
 
   exits = fork.left.opposite(outer_left)
   entries = fork.right.opposite(outer_right)
@@ -456,7 +472,7 @@ fn Search.best_seam(
       // These are the sums that find_costs made, in the same order, so one of them is exactly
       // equal.
       (left, right) = (@costs[outer_left][exit], @costs[outer_right][entry])
-      seam = @distance(exit, entry)
+      seam = @seam_cost(fork, exit, entry)
       cost = if from_left { left + seam + right } else { right + seam + left }
       if cost == @costs[outer_left][outer_right] { return (exit, entry) }
     }
@@ -480,18 +496,18 @@ pub spec fn are_best(tree: Tree, distances: Distances, flips: [Bool]) -> Bool {
   }
 }
 
-// No other flips give the whole tree a smaller sum, and this one fits in an F64.
+// No other flips give the whole tree a smaller excess, and this one fits in an F64.
 pub spec fn is_shortest(tree: Tree, distances: Distances, flips: [Bool]) -> Bool {
   root = tree.root() else return flips.is_empty()
-  sum = length(tree, distances, flips, root)
+  sum = excess(tree, distances, flips, root)
   flips.size == tree.joins.size
     and sum.is_finite()
-    and every others: List<Bool> { sum <= length(tree, distances, others, root) }
+    and every others: List<Bool> { sum <= excess(tree, distances, others, root) }
 }
 
 pub spec fn always_overflows(tree: Tree, distances: Distances) -> Bool {
   root = tree.root() else return false
-  every flips: List<Bool> { not length(tree, distances, flips, root).is_finite() }
+  every flips: List<Bool> { not excess(tree, distances, flips, root).is_finite() }
 }
 
 pub spec fn seams_of(tree: Tree, distances: Distances, flips: [Bool]) -> [F64] {
@@ -511,20 +527,33 @@ pub spec fn seam(tree: Tree, distances: Distances, flips: [Bool], at: Int) -> F6
   }
 }
 
-// The sum of the distances between a branch's neighboring leaves, after these flips. Any two
-// neighbors meet at one seam. The branch with the earliest item is added first, which only affects
-// how the sum rounds.
-pub spec fn length(tree: Tree, distances: Distances, flips: [Bool], node: Node) -> F64 {
+// The shortest seam that this join could have. Flips don't change it.
+pub spec fn least_seam(tree: Tree, distances: Distances, at: Int) -> F64 {
+  join = tree.joins.get(at) else return 0.0
+  distances.least_between(tree.leaves_under(join.left), tree.leaves_under(join.right))
+}
+
+// The sum of the distances between a branch's neighboring leaves, after these flips, less each
+// join's shortest seam. Any two neighbors meet at one seam. The branch with the earliest item is
+// added first, which only affects how the sum rounds.
+pub spec fn excess(tree: Tree, distances: Distances, flips: [Bool], node: Node) -> F64 {
   decreases mergetrees.joins_needed(node)
 
   claim result >= 0.0
 
   :join(at) = node else return 0.0
   join = tree.joins.get(at) else return 0.0
-  left = length(tree, distances, flips, join.left)
-  right = length(tree, distances, flips, join.right)
-  between = seam(tree, distances, flips, at)
+  left = excess(tree, distances, flips, join.left)
+  right = excess(tree, distances, flips, join.right)
+  between = beyond(seam(tree, distances, flips, at), least_seam(tree, distances, at))
   if starts_on_left(tree, at) { left + between + right } else { right + between + left }
+}
+
+// How far a distance is above the least, with a value for any two numbers.
+spec fn beyond(distance: F64, least: F64) -> F64 {
+  claim result >= 0.0
+
+  if distance - least >= 0.0 { distance - least } else { 0.0 }
 }
 
 spec fn starts_on_left(tree: Tree, at: Int) -> Bool {

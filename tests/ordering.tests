@@ -168,7 +168,21 @@ test "a failure leaves the tree as it was" {
   points = [10.0, 0.0, 11.0, 3.0, 30.0]
   var tree = on_line(points)
   expect tree.order_leaves(points, (a, b) => a - b) fails BadDistance { first: 0, second: 2, .. }
-  expect tree.order_leaves(points, (a, b) => 1e308 + apart(a, b)) fails Overflow {}
+  expect tree.joins == on_line(points).joins
+}
+
+test "ordering overflows if every order's excess does, and leaves the tree as it was" {
+  // Each join adds one item, which is only near the first. That can't have four neighbors.
+  points = [0.0, 1.0, 3.0, 7.0, 15.0]
+  var tree = on_line(points)
+  expect tree.order_leaves(points, (a, _) => if a == 0.0 { 1.0 } else { 1e308 }) fails Overflow {}
+  expect tree.joins == on_line(points).joins
+}
+
+test "distances that every order pays alike can't overflow" {
+  points = [10.0, 0.0, 11.0, 3.0, 30.0]
+  var tree = on_line(points)
+  tree.order_leaves(points, (a, b) => 1e308 + apart(a, b))
   expect tree.joins == on_line(points).joins
 }
 

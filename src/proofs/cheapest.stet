@@ -4,11 +4,12 @@ part of ordering
 
 // A join's fork, with the branch that its costs are added from on the left.
 spec fn as_added(tree: Tree, at: Int, fork: Fork) -> Fork {
-  if starts_on_left(tree, at) { fork } else { Fork { left: fork.right, right: fork.left } }
+  if starts_on_left(tree, at) { fork } else { Fork { ..fork, left: fork.right, right: fork.left } }
 }
 
 spec fn Search.has_solved(self, tree: Tree, forks: [Fork], count: Int) -> Bool {
   is_layout(tree, forks, @leaves)
+    and have_their_least(tree, @distances, forks)
     and is_table(@costs, @leaves.size, @leaves.size)
     and (every place: Size { identical(cell(@costs, place, place), 0.0) })
     and every at in 0..min(count, forks.size) {
@@ -102,6 +103,7 @@ spec fn runs_between(items: [Size], leaves: [Size], first: Int, last: Int) -> Bo
 // What a join's cost would be with these leaves at its ends and its seam.
 spec fn Search.through(
   self,
+  fork: Fork,
   from_left: Bool,
   outer_left: Int,
   inner_left: Int,
@@ -110,7 +112,7 @@ spec fn Search.through(
 ) -> F64 {
   left = cell(@costs, outer_left, inner_left)
   right = cell(@costs, outer_right, inner_right)
-  between = @step(inner_left, inner_right)
+  between = beyond(@step(inner_left, inner_right), fork.least)
   if from_left { left + between + right } else { right + between + left }
 }
 
@@ -144,8 +146,14 @@ proof fn no_seam_is_cheaper(
   require forks[at].left.are_ends(outer_left, inner_left),
     forks[at].right.are_ends(inner_right, outer_right)
 
-  claim cell(search.costs, outer_left, outer_right)
-    <= search.through(starts_on_left(tree, at), outer_left, inner_left, inner_right, outer_right)
+  claim cell(search.costs, outer_left, outer_right) <= search.through(
+    forks[at],
+    starts_on_left(tree, at),
+    outer_left,
+    inner_left,
+    inner_right,
+    outer_right,
+  )
 
   (join, fork) = (tree.joins[at], forks[at])
   added = as_added(tree, at, fork)
@@ -154,11 +162,11 @@ proof fn no_seam_is_cheaper(
   costs_are_symmetric(tree, forks, search, join.right, fork.right, inner_right, outer_right)
   if starts_on_left(tree, at) {
     prove cell(search.costs, outer_left, outer_right)
-      <= search.by_way_of(outer_left, inner_left, inner_right, outer_right)
+      <= search.by_way_of(added, outer_left, inner_left, inner_right, outer_right)
   } else {
     prove identical(search.step(inner_left, inner_right), search.step(inner_right, inner_left))
     prove cell(search.costs, outer_right, outer_left)
-      <= search.by_way_of(outer_right, inner_right, inner_left, outer_left)
+      <= search.by_way_of(added, outer_right, inner_right, inner_left, outer_left)
   }
 }
 
@@ -190,7 +198,7 @@ proof fn no_order_is_shorter(
 
   claim branch.are_ends(first, last)
     and runs_between(tree.order(node, flips), search.leaves, first, last)
-  claim cell(search.costs, first, last) <= length(tree, search.distances, flips, node)
+  claim cell(search.costs, first, last) <= excess(tree, search.distances, flips, node)
 
   if node is :join(at) {
     (join, fork) = (tree.joins[at], forks[at])
@@ -204,14 +212,14 @@ proof fn no_order_is_shorter(
     costs_are_symmetric(tree, forks, search, join.right, fork.right, right.0, right.1)
     costs_are_symmetric(tree, forks, search, node, branch, outer_left, outer_right)
     no_seam_is_cheaper(tree, forks, search, at, outer_left, inner_left, inner_right, outer_right)
-    between = search.step(inner_left, inner_right)
-    prove identical(between, seam(tree, search.distances, flips, at))
+    prove identical(search.step(inner_left, inner_right), seam(tree, search.distances, flips, at))
+    between = beyond(search.step(inner_left, inner_right), fork.least)
     (left_cost, right_cost) =
       (cell(search.costs, outer_left, inner_left), cell(search.costs, outer_right, inner_right))
-    left_length = length(tree, search.distances, flips, join.left)
-    right_length = length(tree, search.distances, flips, join.right)
-    three_keep_order(left_cost, left_length, between, right_cost, right_length)
-    three_keep_order(right_cost, right_length, between, left_cost, left_length)
+    left_excess = excess(tree, search.distances, flips, join.left)
+    right_excess = excess(tree, search.distances, flips, join.right)
+    three_keep_order(left_cost, left_excess, between, right_cost, right_excess)
+    three_keep_order(right_cost, right_excess, between, left_cost, left_excess)
   }
 }
 
@@ -225,7 +233,7 @@ proof fn root_has_cost_within(tree: Tree, forks: [Fork], search: Search, flips: 
   require search.has_solved(tree, forks, forks.size), forks.size > 0
 
   spec root = forks[forks.size - 1]
-  spec limit = length(tree, search.distances, flips, :join(forks.size - 1))
+  spec limit = excess(tree, search.distances, flips, :join(forks.size - 1))
 
   claim search.has_cost_within(root, limit)
 

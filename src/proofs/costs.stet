@@ -69,7 +69,7 @@ spec fn Search.are_seams(self, fork: Fork, seams: [List<F64>]) -> Bool {
   is_table(seams, fork.left.end - fork.left.start, fork.right.end - fork.right.start)
     and every a, row in seams {
       every b, seam in row {
-        identical(seam, @step(fork.left.start + a, fork.right.start + b))
+        identical(seam, beyond(@step(fork.left.start + a, fork.right.start + b), fork.least))
       }
     }
 }
@@ -119,8 +119,8 @@ spec fn Search.is_update_of(self, before: Search, fork: Fork) -> Bool {
 }
 
 // The cost of crossing the left branch, stepping over the seam and crossing the right branch.
-spec fn Search.by_way_of(self, first: Int, exit: Int, entry: Int, last: Int) -> F64 {
-  cell(@costs, first, exit) + @step(exit, entry) + cell(@costs, entry, last)
+spec fn Search.by_way_of(self, fork: Fork, first: Int, exit: Int, entry: Int, last: Int) -> F64 {
+  cell(@costs, first, exit) + beyond(@step(exit, entry), fork.least) + cell(@costs, entry, last)
 }
 
 // No seam gives a cheaper way from `first` to `last` than `cost`.
@@ -128,7 +128,7 @@ spec fn Search.is_cheapest(self, fork: Fork, first: Int, last: Int, cost: F64) -
   every exit in fork.left.start..fork.left.end {
     every entry in fork.right.start..fork.right.end {
       if fork.left.are_ends(first, exit) and fork.right.are_ends(entry, last) {
-        cost <= @by_way_of(first, exit, entry, last)
+        cost <= @by_way_of(fork, first, exit, entry, last)
       }
     }
   }
@@ -176,13 +176,13 @@ proof fn both_steps_are_cheapest(
   prove every exit in fork.left.start..fork.left.end {
     every entry in fork.right.start..fork.right.end {
       if fork.left.are_ends(first, exit) and fork.right.are_ends(entry, last) {
-        found[last - fork.right.start] <= search.by_way_of(first, exit, entry, last)
+        found[last - fork.right.start] <= search.by_way_of(fork, first, exit, entry, last)
       }
     }
   } by {
     sums_keep_order(
       to_enter[entry - fork.right.start],
-      cell(search.costs, first, exit) + search.step(exit, entry),
+      cell(search.costs, first, exit) + beyond(search.step(exit, entry), fork.least),
       cell(search.costs, entry, last),
     )
   }

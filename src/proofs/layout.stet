@@ -48,6 +48,10 @@ spec fn are_forks(tree: Tree, forks: [Fork]) -> Bool {
     }
 }
 
+spec fn have_their_least(tree: Tree, distances: Distances, forks: [Fork]) -> Bool {
+  every at, fork in forks { identical(fork.least, least_seam(tree, distances, at)) }
+}
+
 spec fn holds(leaves: [Size], branch: Branch, items: [Size]) -> Bool {
   branch.start <= branch.end <= leaves.size and leaves[branch.start..branch.end] == items
 }

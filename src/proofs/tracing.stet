@@ -1,4 +1,4 @@
-// Why the flips that are traced back from a cost give an order of that length. None of this is
+// Why the flips that are traced back from a cost give an order with that excess. None of this is
 // compiled.
 
 part of ordering
@@ -35,7 +35,7 @@ spec fn Search.is_traced(
     and fork.left.are_ends(outer.0, inner.0)
     and fork.right.are_ends(inner.1, outer.1)
     and cell(@costs, outer.0, outer.1)
-      == @through(starts_on_left(tree, at), outer.0, inner.0, inner.1, outer.1)
+      == @through(fork, starts_on_left(tree, at), outer.0, inner.0, inner.1, outer.1)
     and has_ends(ends, join.left, if is_flipped { (inner.0, outer.0) } else { (outer.0, inner.0) })
     and has_ends(ends, join.right, if is_flipped { (outer.1, inner.1) } else { (inner.1, outer.1) })
 }
@@ -89,7 +89,7 @@ proof fn order_has_its_cost(
 
   claim runs_between(tree.order(:join(at), flips), search.leaves, first, last)
   claim identical(search.step(seams[at].0, seams[at].1), seam(tree, search.distances, flips, at))
-  claim length(tree, search.distances, flips, :join(at)) == cell(search.costs, first, last)
+  claim excess(tree, search.distances, flips, :join(at)) == cell(search.costs, first, last)
 
   (join, fork) = (tree.joins[at], forks[at])
   prove search.is_traced(tree, forks, ends, at, flips[at], seams[at])
@@ -116,14 +116,14 @@ proof fn order_has_its_cost(
       and runs_between(right, search.leaves, inner_right, outer_right)
   }
 
-  between = search.step(inner_left, inner_right)
+  between = beyond(search.step(inner_left, inner_right), fork.least)
   (left_cost, right_cost) =
     (cell(search.costs, outer_left, inner_left), cell(search.costs, outer_right, inner_right))
-  left_length = length(tree, search.distances, flips, join.left)
-  right_length = length(tree, search.distances, flips, join.right)
-  prove left_cost == left_length and right_cost == right_length
-  equal_parts_add_alike(left_cost, left_length, between, right_cost, right_length)
-  equal_parts_add_alike(right_cost, right_length, between, left_cost, left_length)
+  left_excess = excess(tree, search.distances, flips, join.left)
+  right_excess = excess(tree, search.distances, flips, join.right)
+  prove left_cost == left_excess and right_cost == right_excess
+  equal_parts_add_alike(left_cost, left_excess, between, right_cost, right_excess)
+  equal_parts_add_alike(right_cost, right_excess, between, left_cost, left_excess)
 }
 
 // `==` on floats isn't sameness, since it holds of 0 and -0.
