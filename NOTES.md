@@ -3,7 +3,13 @@
 ## Open questions about the spec
 - **Is the step from zero up to the first join a gap?** We say no. A gap lies between two joins, so
   the largest gap never puts every item in a group of its own. If all the joins are at one height,
-  there's no gap, and that cut gives one group.
+  there's no gap, and that cut gives one group. So two items are one group, however far apart.
+- **Should cuts allow for rounding?** We say no, since any allowance would be a guess. So a height's
+  last digit can decide a cut, as below. The alternative is a tolerance that the caller passes.
+  - By average linkage, 10, 19, 13, 0, 8, 5 and 6 last join at 12.000000000000002, where the true
+    mean is 12. A cut at 12 gives two groups.
+  - An equilateral triangle's sides differ by rounding, so its largest gap can split off a corner.
+  - Joins at 1, 2 and 3 are cut in the higher gap, but joins at 0.1, 0.2 and 0.3 in the lower one.
 - **What is a Ward join's height?** Programs differ. We take plain distances, not squared ones, and
   give heights in the same units, so two single items join at the distance between them.
 - **How alike is "as alike as possible"?** We take it to mean that no other choice of flips has a
@@ -12,6 +18,9 @@
   shows if some scattered pairs have a huge stand-in distance, and every order has to take one of
   them. With item 0 at 89, 60 and 21 from three others that are 1e20 apart, average linkage's order
   uses the 89 where the 60 would do. A stand-in of 1e9 works. Adding exactly would be far slower.
+- **May Ward linkage fail when every height would fit?** We say yes. It fails with `Overflow` if any
+  two groups that it measures are too far apart for an F64, even two that it never joins. That takes
+  distances near 1e308, as when the largest F64 stands in for infinity. It could carry on instead.
 
 ## Rules that must always hold
 1. Every item is exactly one leaf.
@@ -31,7 +40,8 @@
 - In a new tree, each join's left branch is the one with the earliest item.
 - A count that falls among joins of one height makes those that come first in `joins`.
 - Of gaps that are equally wide, the highest is cut, which gives the fewest groups.
-- Heights and gaps are compared exactly, with no allowance for rounding.
+- A gap's width is one height minus the other, rounded to an F64, so two that only differ by less
+  than that rounding are equally wide.
 - A height below every join, even a negative one, gives each item its own group.
 - Ordering never flips the root, since a mirror image is no better.
 - Ward linkage accepts distances that aren't Euclidean, and applies the same formula to them.

@@ -87,7 +87,8 @@ These hold for every call that returns, whatever the distances are, and with flo
 - Flipping branches or ordering the leaves never changes a height, or which items are together in a
   branch or a cut. If ordering fails, the tree is as it was.
 - A cut by count has that many groups, a cut by height makes just the joins at or below it, and no
-  gap is wider than the one that's cut. A cut is refused only for the reasons above.
+  gap is wider than the one that's cut. That's by the heights in `joins` and their differences as
+  F64s, so rounding can decide a tie. A cut is refused only for the reasons above.
 - No group is empty, and groups are numbered in the order of their first items.
 - `build` refuses any distance that's negative, infinite or NaN. If there's none, and your function
   doesn't fail, it can only fail with `Overflow`, and not at all by complete linkage.
