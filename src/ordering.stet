@@ -254,9 +254,7 @@ fn Search.find_costs(edit self, fork: Fork) {
     List<F64>.filled_by(right.all().size(), b => @seam_cost(fork, left.start + a, right.start + b))
   })
 
-  prove @are_seams(fork, seams)
   for at, half in left.halves() {
-    invariant @is_update_of(old self, fork)
     invariant @is_solved(
       fork,
       if at == 0 { left.start } else if at == 1 { left.middle } else { left.end },

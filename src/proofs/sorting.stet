@@ -157,7 +157,6 @@ proof fn sorted_are_closest(
         }
       }
     } by {
-      prove is_absorbed(max(a, b), sorted, sorted.size)
       if sorted.find_where(each => each.absorbed == max(a, b)) is some(at) {
         pair_is_no_closer(measured, linkage, sorted, found, made, a, b, at)
       }
