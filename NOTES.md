@@ -1,26 +1,12 @@
 # Notes
 
 ## Open questions about the spec
-- **Is the step from zero up to the first join a gap?** We say no. A gap lies between two joins, so
-  the largest gap never puts every item in a group of its own. If all the joins are at one height,
-  there's no gap, and that cut gives one group. So two items are one group, however far apart.
-- **Should cuts allow for rounding?** We say no, since any allowance would be a guess. So a height's
-  last digit can decide a cut, as below. The alternative is a tolerance that the caller passes.
-  - By average linkage, 10, 19, 13, 0, 8, 5 and 6 last join at 12.000000000000002, where the true
-    mean is 12. A cut at 12 gives two groups.
-  - An equilateral triangle's sides differ by rounding, so its largest gap can split off a corner.
-  - Joins at 1, 2 and 3 are cut in the higher gap, but joins at 0.1, 0.2 and 0.3 in the lower one.
-- **What is a Ward join's height?** Programs differ. We take plain distances, not squared ones, and
-  give heights in the same units, so two single items join at the distance between them.
-- **How alike is "as alike as possible"?** We take it to mean that no other choice of flips has a
-  smaller sum of distances between neighboring leaves. The search adds in F64, so with n items it
-  can miss a saving of up to about n × 2e-16 of the order's excess, which README.md defines. That
-  shows if some scattered pairs have a huge stand-in distance, and every order has to take one of
-  them. With item 0 at 89, 60 and 21 from three others that are 1e20 apart, average linkage's order
-  uses the 89 where the 60 would do. A stand-in of 1e9 works. Adding exactly would be far slower.
-- **May Ward linkage fail when every height would fit?** We say yes. It fails with `Overflow` if any
-  two groups that it measures are too far apart for an F64, even two that it never joins. That takes
-  distances near 1e308, as when the largest F64 stands in for infinity. It could carry on instead.
+- **What does a cut with a least size say of a count above the number of items?** Such a count is
+  refused today, and no cut has that many groups either. We refuse it in the second way, which says
+  the most groups that the size allows. A count that's too low is refused as by `cut_into`.
+- **If several distances are bad, do scoring and suggesting have to name the one that building
+  would?** We say no. They stop at the first that they meet, and they take the pairs group by group,
+  since building's order would need a sum for each item and group at once.
 
 ## Rules that must always hold
 1. Every item is exactly one leaf.
@@ -33,16 +19,34 @@
    of the order's excess.
 8. Ordering only moves leaves if that makes the exact total smaller, so it leaves alone an order
    that can't be improved. Ordering again by the same distances changes nothing.
+9. Every item is in exactly one group or is a stray, and no group is below the least size.
+10. With one least size, each group of a finer cut lies inside one group of a coarser cut. The finer
+    cut is the one that makes fewer joins. By height, it may have fewer groups too.
+11. Every score is a number from −1 to 1, for any distances that aren't refused.
+12. Flips change no cut, score or suggestion.
 
 ## Other rules that a user would notice
 - Where several pairs of groups are equally close, any of them may be joined first. The same items
   in the same order always give the same tree, but another order may give another.
 - In a new tree, each join's left branch is the one with the earliest item.
 - A count that falls among joins of one height makes those that come first in `joins`.
+- Cuts have no tolerance, so a height's last digit can decide one. By average linkage, 10, 19, 13,
+  0, 8, 5 and 6 last join at 12.000000000000002, and a cut at 12 gives two groups. An equilateral
+  triangle's sides differ by rounding, so its largest gap can split off a corner.
+- The step from zero up to the first join isn't a gap. So the largest gap never puts every item in a
+  group of its own, and two items are one group, however far apart.
 - Of gaps that are equally wide, the highest is cut, which gives the fewest groups.
 - A gap's width is one height minus the other, rounded to an F64, so two that only differ by less
   than that rounding are equally wide.
 - A height below every join, even a negative one, gives each item its own group.
 - Ordering never flips the root, since a mirror image is no better.
 - Ward linkage accepts distances that aren't Euclidean, and applies the same formula to them.
-- No items give an empty tree, which has no root and no groups.
+- Ward's heights are in the units of the distances, so two single items join at their distance.
+- Ward linkage fails with `Overflow` if any two groups that it measures are too far apart for an
+  F64, even two that it never joins. That takes distances near 1e308.
+- No items give an empty tree, which has no root and no groups. It takes a count of 0 with any least
+  size, and no other tree does, even where every item could be a stray.
+- A least size below 1 is refused before a height or a count is looked at.
+- Scoring and suggesting check every pair's distance, even between two strays, or when there's
+  nothing to suggest. A cut with too few groups or a bad least size is refused before any is asked.
+- A greatest count below 2 suggests nothing, and one above the number of items does no harm.

@@ -61,6 +61,13 @@ Every order steps once between each join's branches, so it pays at least the sma
 between them. `order_leaves` ranks orders by their *excess*, which is the rest of their sum. So an
 item or a group that's very far from all the others doesn't drown out the differences among them.
 
+**Keep stand-in distances modest.** If some pairs have no real distance, give them one such as 1e9,
+and not 1e20 or the largest F64. With n items, ordering can miss a saving of up to about n × 2e-16
+of the excess. So if huge stand-ins are scattered among ordinary distances, and every order has to
+take one, they hide the ordinary ones. With item 0 at 89, 60 and 21 from three others that are 1e20
+apart, average linkage's order uses the 89 where the 60 would do. Near 1e308, stand-ins can also
+make ordering or Ward linkage fail with `Overflow`.
+
 | Failure | When |
 |-|-|
 | `BadDistance` | A distance is negative, infinite or NaN. It names the pair. |
