@@ -5,7 +5,7 @@
 
 pub module
 
-part cuts, proofs/closest, proofs/lemmas
+part cuts, strays, proofs/closest, proofs/lemmas
 
 import ./src/chain { Merge, is_absorbed }
 import ./src/distances { Distances }

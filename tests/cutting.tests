@@ -102,7 +102,7 @@ fn only_splits(fine: Groups, coarse: Groups) -> Bool {
 }
 
 // Makes the first joins one at a time, on plain lists of items.
-fn plain_groups(tree: Tree, made: Size) -> List<List<Size>> {
+pub fn plain_groups(tree: Tree, made: Size) -> List<List<Size>> {
   var groups = positions(tree.size).map(item => List<Size>.filled(1, item))
   for at in 0..made {
     joined = tree.leaves_under(:join(at)).sorted()

@@ -1,12 +1,19 @@
 // Inputs that several test files share.
 
-import mergetrees { Linkage, Tree }
+import mergetrees { GroupsWithStrays, Linkage, Tree }
 import random
 
 pub fn apart(a: F64, b: F64) -> F64 { (a - b).abs() }
 
 pub fn on_line(points: [F64], linkage: Linkage = :complete) -> Tree {
   mergetrees.build(points, linkage, apart)
+}
+
+pub const pairs_and_outlier: List<F64> = [100.0, 0.0, 2.0, 10.0, 13.0, 30.0, 34.0]
+
+// A cut's groups, with each item's value in place of its position.
+pub fn values(cut: GroupsWithStrays, items: [F64]) -> List<List<F64>> {
+  cut.members().map(group => group.map(item => items[item]))
 }
 
 pub data Point { x: F64, y: F64 }
@@ -73,6 +80,7 @@ pub fn from_table(table: [List<F64>], linkage: Linkage) -> Tree {
 }
 
 pub type Count = Int where 0 <= it <= 16
+pub type LeastSize = Int where 1 <= it <= 5
 
 // A tree of up to 16 items. Half of the seeds give one with many joins at equal heights.
 pub fn any_tree(seed: Int, count: Count, linkage: Linkage) -> Tree {
