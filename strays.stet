@@ -39,6 +39,15 @@ BadLeastSize is Shown {
   }
 }
 
+// No cut has `count` groups of the least size. Every count from 1 to `most` can be had.
+pub data TooManyGroups { count: Int, most: Size }
+
+TooManyGroups is Shown {
+  fn text(self) -> Text {
+    "can't cut these items into {@count} groups of the least size, since the most is {@most}"
+  }
+}
+
 // Makes the joins that `cut_at_height` does, and keeps the groups that have at least `least_size`
 // items. There may be none.
 pub fn Tree.cut_at_height_with_strays(self, height: F64, least_size: Int) -> GroupsWithStrays
@@ -46,6 +55,37 @@ pub fn Tree.cut_at_height_with_strays(self, height: F64, least_size: Int) -> Gro
   if least_size < 1 { fail BadLeastSize { least_size } }
   @cut_at_height(height).set_strays_aside(least_size)
 }
+
+// Returns exactly `count` groups that have at least `least_size` items each. Of the cuts that have
+// that many, it takes the one that makes the most joins, and so leaves the fewest strays.
+pub fn Tree.cut_into_with_strays(self, count: Int, least_size: Int) -> GroupsWithStrays
+    fails BadLeastSize | BadCut | TooManyGroups {
+  if least_size < 1 { fail BadLeastSize { least_size } }
+  if count < min(1, @size) { fail BadCut.count_out_of_range(count) }
+
+  counts = @group_counts(least_size)
+  made = counts.find_last_where(each => each == count)
+    else fail TooManyGroups { count, most: most_of(counts) }
+
+  @groups_after(made).set_strays_aside(least_size)
+}
+
+// For each number of joins, from none to all, returns how many groups of at least this size they
+// make. That can rise as well as fall, since two small groups may add up to one that counts.
+fn Tree.group_counts(self, least_size: Int) -> List<Size> {
+  var count: Size = if least_size <= 1 { @size } else { 0 }
+  var counts: List<Size> = [count]
+  for join in @joins {
+    count += Int(join.size >= least_size)
+      - Int(size_of(@joins, join.left) >= least_size)
+      - Int(size_of(@joins, join.right) >= least_size)
+    counts.push(count)
+  }
+
+  counts
+}
+
+fn most_of(counts: [Size]) -> Size { counts.max() else panic("every tree has a cut") }
 
 fn Groups.set_strays_aside(self, least_size: Int) -> GroupsWithStrays {
   var sizes = List<Size>.filled(@count, 0)

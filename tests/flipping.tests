@@ -27,5 +27,13 @@ pub fn expect_same_groups(tree: Tree, original: Tree) {
     expect tree.leaves_under(:join(at)).sorted() == original.leaves_under(:join(at)).sorted()
     expect tree.cut_into(at + 1).labels == original.cut_into(at + 1).labels
     expect tree.cut_at_height(join.height).labels == original.cut_at_height(join.height).labels
+    for least_size in 2..=3 {
+      cut = original.cut_at_height_with_strays(join.height, least_size)
+      expect tree.cut_at_height_with_strays(join.height, least_size).labels == cut.labels
+      if cut.count > 0 {
+        expect tree.cut_into_with_strays(cut.count, least_size).labels
+          == original.cut_into_with_strays(cut.count, least_size).labels
+      }
+    }
   }
 }
