@@ -5,13 +5,14 @@
 
 pub module
 
-part cuts, strays, proofs/closest, proofs/lemmas
+part cuts, strays, scores, proofs/closest, proofs/lemmas
 
 import ./src/chain { Merge, is_absorbed }
 import ./src/distances { Distances }
 import ./src/linkage as linkages
 import ./src/model { Group }
 import ./src/ordering
+import ./src/scoring
 
 pub type Linkage = linkages.Linkage
 pub type BadDistance = distances.BadDistance

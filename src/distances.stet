@@ -41,18 +41,29 @@ pub fn measure<T: Any, E>(items: [T], distance: fn(T, T) -> F64 fails E) -> Dist
         distance(items[first], items[j]) returns given and row[j - first - 1] == given
       }
 
-      found = distance(items[first], items[second])
-      if not (found >= 0.0 and found.is_finite()) {
-        fail BadDistance { first, second, distance: found }
-      }
-
-      row.push(found.abs())  // This turns -0 into 0.
+      row.push(measure_pair(items, first, second, distance))
     }
 
     rows.push(row)
   }
 
   Distances { rows }
+}
+
+// Calls `distance` for the items at these two positions, with the earlier one first.
+pub inline fn measure_pair<T: Any, E>(
+  items: [T],
+  a: Size,
+  b: Size,
+  distance: fn(T, T) -> F64 fails E,
+) -> Distance fails E | BadDistance {
+  (first, second) = (min(a, b), max(a, b))
+  found = distance(items[first], items[second])
+  if not (found >= 0.0 and found.is_finite()) {
+    fail BadDistance { first, second, distance: found }
+  }
+
+  found.abs()  // This turns -0 into 0.
 }
 
 // The number of items.

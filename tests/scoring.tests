@@ -1,0 +1,141 @@
+import mergetrees { BadDistance, GroupsWithStrays, Linkage, Scores, TooFewGroups }
+import sim
+import tasks
+import ./samples {
+  Count, Fractions, LeastSize, any_tree, apart, arbitrary_table, fractional_table, on_line,
+  pairs_and_outlier, positions,
+}
+
+pub const two_pairs: List<F64> = [0.0, 2.0, 10.0, 14.0, 50.0]
+
+test "items score by their means, and a stray or a lone item scores 0, at any scale" {
+  factor = each(1.0, 3e306, 5e-324)
+  items = two_pairs.map(item => item * factor)
+  tree = on_line(items)
+  cut = tree.cut_into_with_strays(2, 2)
+  expect cut.members() == [[0, 1], [2, 3]] and cut.strays() == [4]
+  for scores in [cut.score(items, apart), tree.cut_into(3).score(items, apart)] {
+    expect are_near(scores.of_items, [5.0 / 6.0, 4.0 / 5.0, 5.0 / 9.0, 9.0 / 13.0, 0.0])
+    expect scores.overall.to_fixed(6) == "0.576239" and scores.nearest_groups == [1, 1, 0, 0, 1]
+  }
+}
+
+test "a huge distance doesn't blur the tiny ones beside it" {
+  items = two_pairs.map(item => if item == 50.0 { F64.max_value() } else { item * 5e-324 })
+  scores = on_line(items).cut_into(3).score(items, apart)
+  expect are_near(scores.of_items, [5.0 / 6.0, 4.0 / 5.0, 5.0 / 9.0, 9.0 / 13.0, 0.0])
+}
+
+test "where means tie, the nearest group is the lowest" {
+  cut = on_line(pairs_and_outlier).cut_into_with_strays(3, 2)
+  everywhere = each(0.0, 1.0, F64.max_value())
+  scores = cut.score(pairs_and_outlier, (_, _) => everywhere)
+  expect scores.nearest_groups == [0, 1, 1, 0, 0, 0, 0]
+  expect scores.overall == 0.0 and scores.of_items.all(score => score == 0.0)
+}
+
+test "a cut with fewer than two groups has no score" {
+  items = pairs_and_outlier
+  tree = on_line(items)
+  expect tree.cut_at_height_with_strays(1.0, 2).score(items, apart) fails TooFewGroups { count: 0 }
+  expect tree.cut_at_height_with_strays(2.0, 2).score(items, apart) fails TooFewGroups { count: 1 }
+  expect tree.cut_into(1).score(items, apart) fails TooFewGroups { count: 1 }
+  expect on_line([]).cut_into(0).score(items[..0], apart) fails TooFewGroups { count: 0 }
+}
+
+test "a bad distance between two items is refused" {
+  cut = on_line(two_pairs).cut_into_with_strays(2, 2)
+  expect cut.score(two_pairs, negative_from_2_to_10) fails BadDistance { first: 1, second: 2, .. }
+}
+
+pub fn negative_from_2_to_10(a: F64, b: F64) -> F64 {
+  if a == 2.0 and b == 10.0 { -1.0 } else { apart(a, b) }
+}
+
+pub data Unmeasurable {}
+
+test "scoring fails as building does, whichever pair is at fault" {
+  cut = on_line(pairs_and_outlier).cut_at_height_with_strays(3.0, 2)
+  bad = each(-1.0, F64.infinity(), F64.nan())
+  for (first, second) in all_pairs(7) {
+    expect cut.score(positions(7), (a, b) => if (a, b) == (first, second) {
+      bad
+    } else {
+      1.0
+    }) fails BadDistance { first, second, .. }
+
+    expect cut.score(positions(7), (a, b) => if (a, b) == (first, second) {
+      fail Unmeasurable {}
+    } else {
+      1.0
+    }) fails Unmeasurable {}
+  }
+}
+
+test "the wrong number of items is a bug" {
+  items = pairs_and_outlier[..each(4, 6)]
+  tree = on_line(two_pairs)
+  sim.allow_panics(2)
+  expect tasks.isolated(() => tree.cut_into(2).score(items, apart)) fails tasks.StopReport { .. }
+  expect tasks.isolated(
+    () => tree.cut_into_with_strays(2, 2).score(items, apart)
+  ) fails tasks.StopReport { .. }
+}
+
+test "any cut scores as defined, and each pair is measured once" (
+  seed: Int,
+  size: Count,
+  linkage: Linkage,
+  least_size: LeastSize,
+) {
+  tree = any_tree(seed, size, linkage)
+  table = each(arbitrary_table(seed, size, 4), fractional_table(seed, size, each(Fractions.all)))
+  for height in tree.joins.map(join => join.height) + [-1.0] {
+    cut = tree.cut_at_height_with_strays(height, least_size)
+    if cut.count < 2 { continue }
+    var asked = List<(Size, Size)>()
+    scores = cut.score(positions(size), (a, b) => {
+      asked.push((a, b))
+      table[a][b]
+    })
+
+    expect asked.sorted() == all_pairs(size)
+    expected = by_definition(cut, table)
+    expect scores.nearest_groups == expected.nearest_groups
+    expect are_near(scores.of_items + [scores.overall], expected.of_items + [expected.overall])
+  }
+}
+
+pub fn all_pairs(size: Size) -> List<(Size, Size)> {
+  positions(size).flat_map(a => positions(size).filter(b => a < b).map(b => (a, b)))
+}
+
+fn are_near(found: [F64], expected: [F64]) -> Bool {
+  found.size == expected.size
+    and positions(found.size).all(at => found[at].is_near(expected[at], 1e-14))
+}
+
+pub fn by_definition(cut: GroupsWithStrays, table: [List<F64>]) -> Scores {
+  groups = cut.members()
+  var of_items = List<F64>(), nearest_groups = List<Size>()
+  for item, label in cut.labels {
+    others = positions(cut.count).filter(group => label != group)
+    nearest = others.min_by(group => (mean_to(table[item], groups[group]), group))
+      else panic("there's no other group")
+    nearest_groups.push(nearest)
+
+    rest = label.map(group => groups[group].filter(other => other != item)) else []
+    (a, b) = (mean_to(table[item], rest), mean_to(table[item], groups[nearest]))
+    of_items.push(
+      if rest.is_empty() or (a == 0.0 and b == 0.0) { 0.0 } else { (b - a) / max(a, b) }
+    )
+  }
+
+  Scores { overall: of_items.sum() / F64(of_items.size), of_items, nearest_groups }
+}
+
+fn mean_to(row: [F64], members: [Size]) -> F64 {
+  members.sum(other => row[other]) / F64(members.size)
+}
+
+expect "{TooFewGroups { count: 1 }}" == "a score needs at least 2 groups, but this cut has 1"
