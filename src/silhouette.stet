@@ -7,10 +7,15 @@ const scale = 340282366920938463463374607431768211456.0
 
 // A sum or a mean of distances. In one F64, a sum of large ones would overflow, and a mean of tiny
 // ones would lose its digits. So it's kept at two scales. `magnified` keeps every digit but may be
-// infinite, and `reduced` is always finite.
+// infinite, and `reduced` never overflows.
 pub type Amount { magnified: F64, reduced: F64 }
 
 pub fn Amount.zero() -> Amount { Amount { magnified: 0.0, reduced: 0.0 } }
+
+// This is above every sum of distances.
+pub fn Amount.infinity() -> Amount {
+  Amount { magnified: F64.infinity(), reduced: F64.infinity() }
+}
 
 pub fn Amount.of(distance: Distance) -> Amount {
   Amount { magnified: distance * scale, reduced: distance / scale }
