@@ -1,4 +1,4 @@
-// Says how good a cut is, by its silhouette.
+// Says how good a cut is, by its silhouette, and suggests the cuts that score best.
 
 part of mergetrees
 
@@ -33,4 +33,54 @@ pub fn GroupsWithStrays.score<T: Any, E>(
 
   if @count < 2 { fail TooFewGroups { count: @count } }
   scoring.score(@members(), @strays(), items, distance)
+}
+
+// A cut by count, and its score.
+pub type Suggestion {
+  pub readonly count: Size,
+  pub readonly score: F64,
+
+  // Suggestions share one tree, since a long list that held each cut's groups could take more
+  // memory than building did.
+  tree: Frozen<Tree>,
+  least_size: Int,
+}
+
+// Returns what `cut_into_with_strays` gives for this count and the least size that was asked for.
+pub fn Suggestion.cut(self) -> GroupsWithStrays {
+  @tree.cut_into_with_strays(@count, @least_size) catch _ {
+    panic("only counts that the tree can give are suggested")
+  }
+}
+
+// Scores each cut that `cut_into_with_strays` can give, from 2 groups up to `greatest_count`. The
+// best comes first, and of equal scores, the one with fewer groups. The list may be empty.
+//
+// `items` and `distance` are as in `Groups.score`. Each pair is measured once for all the cuts.
+pub fn Tree.suggest_cuts<T: Any, E>(
+  self,
+  items: [T],
+  least_size: Int,
+  greatest_count: Int,
+  distance: fn(T, T) -> F64 fails E,
+) -> List<Suggestion> fails E | BadDistance | BadLeastSize {
+  require items.size == @size
+
+  if least_size < 1 { fail BadLeastSize { least_size } }
+  counts = @group_counts(least_size)
+
+  // The last cut with more groups comes before the last one with fewer, so these are ascending.
+  var made = List<Size>()
+  for count in reverse 2..min(greatest_count, most_of(counts)) + 1 {
+    made.push(last_cut_with(counts, count) else panic("a join changes the count by at most 1"))
+  }
+
+  tree = Frozen.of(self)
+  var suggestions = List<Suggestion>()
+  for at, score in sweep.score_cuts(self, made, least_size, items, distance) {
+    suggestions.push(Suggestion { count: counts[made[at]], score, tree, least_size })
+  }
+
+  suggestions.sort_with((a, b) => a.score > b.score or (a.score == b.score and a.count < b.count))
+  suggestions
 }

@@ -85,6 +85,11 @@ fn Tree.group_counts(self, least_size: Int) -> List<Size> {
   counts
 }
 
+// Returns the most joins that give this many groups, or none if no number of them does.
+fn last_cut_with(counts: [Size], count: Int) -> Size? {
+  counts.find_last_where(each => each == count)
+}
+
 fn most_of(counts: [Size]) -> Size { counts.max() else panic("every tree has a cut") }
 
 fn Groups.set_strays_aside(self, least_size: Int) -> GroupsWithStrays {

@@ -1,0 +1,141 @@
+// Scores many cuts of a tree at once, and measures each pair only once.
+//
+// Every group of every cut is a branch, and an item's total distance to a branch is the sum of its
+// totals to the two below. So the sweep goes through the branches, each after those beneath it. At
+// a leaf, it measures from that item to the ones that are still waiting, which gives it all that it
+// needs to score the item in every cut. Of the branches that it has passed, a waiting item only
+// keeps its totals to those that haven't been joined yet, and the nearest in each cut.
+
+import ../mergetrees { Node, Tree }
+import ./distances { BadDistance, measure_pair }
+import ./silhouette { Amount }
+import ./staircase { Span, Staircase }
+
+// `cuts` are those that have made this branch, and haven't yet joined it to another.
+data Branch { node: Node, size: Size, cuts: Span }
+
+// Returns the score of each cut. `made` has the number of joins that each makes, in ascending
+// order. Every cut has to have two or more groups of the least size.
+pub fn score_cuts<T: Any, E>(
+  tree: Tree,
+  made: [Size],
+  least_size: Int,
+  items: [T],
+  distance: fn(T, T) -> F64 fails E,
+) -> List<F64> fails E | BadDistance {
+  branches = in_sweep_order(tree, made)
+  var leaves = List<Size>(), nearest = List.filled(tree.size, Staircase.new(0))
+  for branch in branches {
+    if branch.node is :leaf(item) {
+      leaves.push(item)
+      nearest[item] = Staircase.new(branch.cuts.end)  // Until then, it's alone and scores 0.
+    }
+  }
+
+  // For each branch that's been passed and not yet joined, each waiting item's total distance to
+  // it.
+  var unjoined = List<List<Amount>>(), waiting = leaves[..]
+  var sums = List.filled(made.size, 0.0)
+  for at, branch in branches {
+    if branch.node is :leaf(item) {
+      waiting = waiting[1..]
+      var row = List.filled(tree.size, Amount.zero())
+      for other in waiting {
+        row[other] = Amount.of(measure_pair(items, item, other, distance))
+      }
+
+      var others = replace(edit nearest[item], Staircase.new(0))
+      totals = unjoined.map(each => each[item])
+      for (cuts, own) in look_ahead(branches[at + 1..], least_size, row, totals, edit others) {
+        for cut in cuts.start..cuts.end {
+          sums[cut] += silhouette.of_item(own, others.mean_in(cut))
+        }
+      }
+
+      unjoined.push(row)
+    } else {
+      second = unjoined.pop() else panic("a join comes after its branches")
+      edit first = unjoined[unjoined.size - 1]
+      for other in waiting { first[other].add(second[other]) }
+    }
+
+    if branch.is_ever_a_group(least_size) {
+      totals = unjoined[unjoined.size - 1]
+      for other in waiting {
+        nearest[other].lower(branch.cuts, totals[other].divided_by(branch.size))
+      }
+    }
+  }
+
+  sums.map(sum => sum / F64(tree.size))
+}
+
+// Runs the rest of the sweep for one item. `row` has its distances to the waiting items, and
+// `totals` its totals to the unjoined branches. This lowers `others` by each group that doesn't
+// have the item, and returns its mean distance to the other members of each one that does.
+fn look_ahead(
+  rest: [Branch],
+  least_size: Int,
+  row: [Amount],
+  take totals: List<Amount>,
+  edit others: Staircase,
+) -> List<(Span, Amount)> {
+  var own = List<(Span, Amount)>(), own_place = totals.size
+  totals.push(Amount.zero())
+  for branch in rest {
+    if branch.node is :leaf(other) {
+      totals.push(row[other])
+    } else {
+      second = totals.pop() else panic("a join comes after its branches")
+      totals[totals.size - 1].add(second)
+    }
+
+    last = totals.size - 1
+    own_place = min(own_place, last)
+    if not branch.is_ever_a_group(least_size) { continue }
+    if last == own_place {
+      own.push((branch.cuts, totals[last].divided_by(branch.size - 1)))
+    } else {
+      others.lower(branch.cuts, totals[last].divided_by(branch.size))
+    }
+  }
+
+  own
+}
+
+fn Branch.is_ever_a_group(self, least_size: Int) -> Bool {
+  @size >= least_size and not @cuts.is_empty()
+}
+
+// Lists each branch after those beneath it. A join's larger branch comes first, so that only about
+// log n are ever unjoined. Left and right play no part, so flips don't change how any sum rounds.
+fn in_sweep_order(tree: Tree, made: [Size]) -> List<Branch> {
+  root = tree.root() else return []
+  var branches = List<Branch>(), pending: List<(Node, Size)> = [(root, made.size)]
+  while pending.pop() is some((node, end)) {
+    var start: Size = 0
+    if node is :join(at) {
+      start = made.partition_point(joins => joins <= at)
+      (left, right) = (tree.joins[at].left, tree.joins[at].right)
+      (larger, smaller) = if rank(tree, left) > rank(tree, right) {
+        (left, right)
+      } else {
+        (right, left)
+      }
+
+      pending.push((larger, start))
+      pending.push((smaller, start))
+    }
+
+    branches.push(Branch { node, size: tree.leaf_count(node), cuts: Span { start, end } })
+  }
+
+  branches.reversed()
+}
+
+// Branches of one size are both leaves or both joins, so no two have the same rank.
+fn rank(tree: Tree, node: Node) -> (Size, Size) {
+  match node {
+    :leaf(position) | :join(position) => (tree.leaf_count(node), position)
+  }
+}

@@ -1,0 +1,143 @@
+import mergetrees { BadDistance, BadLeastSize, Linkage, Suggestion, TooManyGroups, Tree }
+import sim
+import tasks
+import ./samples {
+  Count, Fractions, LeastSize, any_tree, apart, arbitrary_table, fractional_table, from_table,
+  on_line, pairs_and_outlier, positions, values,
+}
+import ./scoring { Unmeasurable, all_pairs, by_definition, negative_from_2_to_10, two_pairs }
+
+fn summary(suggestions: [Suggestion]) -> Text {
+  suggestions.map(each => "{each.count} ({each.score.to_fixed(6)})").join(", ")
+}
+
+test "the best cut comes first, at any scale, and whether or not the leaves are ordered" {
+  factor = each(1.0, 1.7e306, 5e-324)
+  items = pairs_and_outlier.map(item => item * factor)
+  var tree = on_line(items)
+  if each(false, true) { tree.order_leaves(items, apart) }
+
+  suggestions = tree.suggest_cuts(items, 2, 10, apart)
+  expect summary(suggestions) == "3 (0.662605), 2 (0.628831)"
+  expect values(suggestions[0].cut(), pairs_and_outlier) == [[0.0, 2.0], [10.0, 13.0], [30.0, 34.0]]
+  expect values(suggestions[1].cut(), pairs_and_outlier) == [[0.0, 2.0, 10.0, 13.0], [30.0, 34.0]]
+  expect summary(tree.suggest_cuts(items, 1, each(10, Int.max_value()), apart))
+    == "2 (0.675926), 4 (0.662605), 3 (0.628831), 5 (0.433175), 6 (0.221429), 7 (0.000000)"
+  expect tree.suggest_cuts(items, 3, 10, apart).is_empty()
+  expect tree.suggest_cuts(items, 1, 1, apart).is_empty()
+}
+
+test "of equal scores, the cut with fewer groups comes first" {
+  items = [5.0, 5.0, 5.0, 5.0]
+  suggestions = on_line(items).suggest_cuts(items, 1, 4, apart)
+  expect suggestions.map(each => (each.count, each.score)) == [(2, 0.0), (3, 0.0), (4, 0.0)]
+}
+
+test "there may be nothing to suggest" {
+  tree = on_line(two_pairs)
+  expect tree.suggest_cuts(two_pairs, 1, each(0, -1, Int.min_value()), apart).is_empty()
+  expect tree.suggest_cuts(two_pairs, Int.max_value(), 5, apart).is_empty()
+  few = two_pairs[..each(0, 1)]
+  expect on_line(few).suggest_cuts(few, 1, 5, apart).is_empty()
+}
+
+test "a least size below 1 or a bad distance is refused" {
+  tree = on_line(two_pairs)
+  expect tree.suggest_cuts(two_pairs, 0, each(1, 5), apart) fails BadLeastSize { least_size: 0 }
+  expect tree.suggest_cuts(two_pairs, 2, 5, negative_from_2_to_10) fails BadDistance {
+    first: 1,
+    second: 2,
+    ..,
+  }
+}
+
+test "suggesting fails as building does, whichever pair is at fault" {
+  tree = on_line(pairs_and_outlier)
+  (least_size, bad) = (each(1, 2, 3), each(-1.0, F64.infinity(), F64.nan()))
+  for (first, second) in all_pairs(7) {
+    expect tree.suggest_cuts(positions(7), least_size, 5, (a, b) => if (a, b) == (first, second) {
+      bad
+    } else {
+      1.0
+    }) fails BadDistance { first, second, .. }
+
+    expect tree.suggest_cuts(positions(7), least_size, 5, (a, b) => if (a, b) == (first, second) {
+      fail Unmeasurable {}
+    } else {
+      1.0
+    }) fails Unmeasurable {}
+  }
+}
+
+test "suggesting for the wrong number of items is a bug" {
+  items = pairs_and_outlier[..each(4, 6)]
+  tree = on_line(two_pairs)
+  sim.allow_panics(1)
+  expect tasks.isolated(() => tree.suggest_cuts(items, 1, 5, apart)) fails tasks.StopReport { .. }
+}
+
+test "each count is suggested with its cut's score, by any distances" (
+  seed: Int,
+  size: Count,
+  linkage: Linkage,
+  least_size: LeastSize,
+  greatest_count: Count,
+) {
+  table = each(arbitrary_table(seed, size, 4), fractional_table(seed, size, each(Fractions.all)))
+  expect_as_defined(any_tree(seed, size, linkage), table, least_size, greatest_count)
+}
+
+test "so it is where many strays join between one count and the next" {
+  table = arbitrary_table(each(1, 2), 60, 1000)
+  expect_as_defined(from_table(table, each(Linkage.all)), table, each(1, 2, 3, 5), 60)
+}
+
+test "flips change no suggestion or score, even in its last digit" (
+  seed: Int,
+  size: Count,
+  linkage: Linkage,
+  least_size: LeastSize,
+  picks: List<u8>,
+) {
+  table = fractional_table(seed, size, :small)
+  original = from_table(table, linkage)
+  var flipped = copy original
+  if size >= 2 {
+    for pick in picks { flipped.flip(Int(pick) % flipped.joins.size) }
+  }
+
+  items = positions(size)
+  before = original.suggest_cuts(items, least_size, size, (a, b) => table[a][b])
+  after = flipped.suggest_cuts(items, least_size, size, (a, b) => table[a][b])
+  expect after.map(each => (each.count, each.score)) == before.map(each => (each.count, each.score))
+  for at, suggestion in after {
+    expect suggestion.cut().score(items, (a, b) => table[a][b])
+      == before[at].cut().score(items, (a, b) => table[a][b])
+  }
+}
+
+fn expect_as_defined(tree: Tree, table: [List<F64>], least_size: Int, greatest_count: Int) {
+  var asked = List<(Size, Size)>()
+  suggestions = tree.suggest_cuts(positions(tree.size), least_size, greatest_count, (a, b) => {
+    asked.push((a, b))
+    table[a][b]
+  })
+
+  expect asked.sorted() == all_pairs(tree.size)
+  for at in 1..suggestions.size {
+    (better, worse) = (suggestions[at - 1], suggestions[at])
+    expect (-better.score, better.count) < (-worse.score, worse.count)
+  }
+
+  var expected_size = 0
+  for count in 2..=greatest_count {
+    cut = tree.cut_into_with_strays(count, least_size) catch TooManyGroups(_) { continue }
+    suggestion =
+      suggestions.first_where(each => each.count == count) else panic("a count is missing")
+    expect suggestion.cut().labels == cut.labels
+    expect suggestion.score.is_near(by_definition(cut, table).overall, 1e-14)
+    expected_size += 1
+  }
+
+  expect suggestions.size == expected_size
+}
