@@ -18,3 +18,13 @@ test "a staircase agrees with a list of means, and only keeps the changes" (
     expect staircase.steps.size == changes.size
   }
 }
+
+test "a low mean after a high one doesn't hide it" {
+  var staircase = Staircase.new(0)
+  for cut, distance in [1.0, 9.0, 2.0, 3.0] {
+    staircase.lower(Span { start: cut, end: cut + 1 }, Amount.of(distance))
+  }
+
+  staircase.lower(Span { start: 0, end: 4 }, Amount.of(5.0))
+  for cut, distance in [1.0, 5.0, 2.0, 3.0] { expect staircase.mean_in(cut) == Amount.of(distance) }
+}
