@@ -1,4 +1,4 @@
-// Builds, cuts and orders trees that are too large for the tests, both bushy and deep.
+// Builds, cuts, scores and orders trees that are too large for the tests, both bushy and deep.
 
 import mergetrees { Linkage, Node, Tree }
 import random
@@ -100,7 +100,43 @@ fn handles_a_deep_tree(count: Size) {
   confirm(tree.leaves() == items, "the items in order")
 }
 
+// Each wild point is far from the squares and from the others, so it's the last to join anything.
+fn suggests_the_squares(count: Size) {
+  wild = List.filled_by(6, at => Point { x: -1000.0 * F64(1 << at), y: 0.0 })
+  points = four_squares(count - wild.size) + wild
+  tree = mergetrees.build(points, :average, euclidean)
+  var calls = 0
+  suggestions = tree.suggest_cuts(points, 10, 20, (a, b) => {
+    calls += 1
+    euclidean(a, b)
+  })
+
+  confirm(calls == count * (count - 1) / 2, "each pair to be measured once")
+  confirm(suggestions.size == 19, "every count to be suggested")
+  best = suggestions[0].cut()
+  confirm(best.count == 4 and best.strays().size == wild.size, "the best cut to leave 6 strays")
+  confirm(best.members().all(group => group.all(at => at % 4 == group[0])), "it to be the squares")
+  for suggestion in suggestions {
+    score = suggestion.cut().score(points, euclidean).overall
+    confirm(suggestion.score.is_near(score, 1e-12), "each suggestion to have its cut's score")
+  }
+}
+
+// These distances make a tree that grows one item at a time.
+fn suggests_every_count(count: Size) {
+  items = List<Size>.filled_by(count, at => at)
+  tree = mergetrees.build(items, :average, (a, b) => F64(a + b))
+  suggestions = tree.suggest_cuts(items, 1, Int.max_value(), (a, b) => F64(a + b))
+  confirm(suggestions.size == count - 1, "every count to be suggested")
+  for at in 0..suggestions.size by 100 {
+    score = suggestions[at].cut().score(items, (a, b) => F64(a + b)).overall
+    confirm(suggestions[at].score.is_near(score, 1e-12), "each suggestion to have its cut's score")
+  }
+}
+
 fn main() {
   for linkage in Linkage.all { finds_the_squares(3000, linkage) }
   handles_a_deep_tree(3000)
+  suggests_the_squares(10_000)
+  suggests_every_count(3000)
 }

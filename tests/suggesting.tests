@@ -1,9 +1,10 @@
 import mergetrees { BadDistance, BadLeastSize, Linkage, Suggestion, TooManyGroups, Tree }
+import random
 import sim
 import tasks
 import ./samples {
-  Count, Fractions, LeastSize, any_tree, apart, arbitrary_table, fractional_table, from_table,
-  on_line, pairs_and_outlier, positions, values,
+  Count, Fractions, LeastSize, Point, any_tree, apart, arbitrary_table, euclidean, fractional_table,
+  from_table, on_line, pairs_and_outlier, positions, values,
 }
 import ./scoring { Unmeasurable, all_pairs, by_definition, negative_from_2_to_10, two_pairs }
 
@@ -25,6 +26,24 @@ test "the best cut comes first, at any scale, and whether or not the leaves are 
     == "2 (0.675926), 4 (0.662605), 3 (0.628831), 5 (0.433175), 6 (0.221429), 7 (0.000000)"
   expect tree.suggest_cuts(items, 3, 10, apart).is_empty()
   expect tree.suggest_cuts(items, 1, 1, apart).is_empty()
+}
+
+test "five clouds are found among wild points" {
+  var rng = random.new(each(0..40))
+  clouds = List.filled_by(300, at => Point {
+    x: F64(at % 5) * 30.0 + rng.float() * 10.0,
+    y: rng.float() * 10.0,
+  })
+
+  points = clouds + List.filled_by(6, _ => Point {
+    x: rng.float() * 2000.0 - 1000.0,
+    y: 300.0 + rng.float() * 1000.0,
+  })
+
+  tree = mergetrees.build(points, :average, euclidean)
+  best = tree.suggest_cuts(points, 10, 20, euclidean)[0].cut()
+  expect best.members() == positions(5).map(cloud => positions(300).filter(at => at % 5 == cloud))
+  expect best.strays() == positions(306)[300..]
 }
 
 test "of equal scores, the cut with fewer groups comes first" {
