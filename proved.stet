@@ -1,7 +1,7 @@
 // Rules that compare several calls, or that follow from a call's claims. This file is only here for
 // its proofs, and the package's users can't import it.
 
-import ./mergetrees { Groups, Join, Linkage, Node, Tree }
+import ./mergetrees { Groups, GroupsWithStrays, Join, Linkage, Node, Tree }
 import ./src/distances { Distances }
 import ./src/model
 
@@ -43,6 +43,93 @@ pub proof fn lower_cut_only_splits(tree: Tree, low: F64, high: F64) {
   finer_cut_only_splits(tree, tree.cut_at_height(low), tree.cut_at_height(high))
 }
 
+// With one least size, each group of a finer cut lies inside one group of a coarser cut. Both ways
+// to cut with strays claim `is_cut_after` of their result, so this covers any two such cuts.
+pub proof fn finer_groups_lie_inside(
+  tree: Tree,
+  fine: GroupsWithStrays,
+  coarse: GroupsWithStrays,
+  made: Int,
+  more: Int,
+) {
+  require tree.is_cut_after(made, fine), tree.is_cut_after(more, coarse)
+  require made <= more, fine.least_size == coarse.least_size
+
+  claim lies_inside(fine, coarse)
+
+  prove every a in 0..tree.size { fine.labels[a] is none or coarse.labels[a] is not none } by {
+    mergetrees.groups_only_grow(tree, a, made, more)
+  }
+
+  prove every a in 0..tree.size {
+    every b in 0..tree.size {
+      if fine.labels[a] is not none and fine.labels[a] == fine.labels[b] {
+        coarse.labels[a] == coarse.labels[b]
+      }
+    }
+  } by {
+    mergetrees.stay_together(tree, a, b, made, more)
+  }
+}
+
+pub proof fn lower_groups_lie_inside(tree: Tree, low: F64, high: F64, least_size: Int) {
+  require low <= high, least_size >= 1
+
+  spec fine = tree.cut_at_height_with_strays(low, least_size)
+  spec coarse = tree.cut_at_height_with_strays(high, least_size)
+
+  claim lies_inside(fine, coarse)
+
+  finer_groups_lie_inside(
+    tree,
+    fine,
+    coarse,
+    tree.size - tree.cut_at_height(low).count,
+    tree.size - tree.cut_at_height(high).count,
+  )
+}
+
+pub proof fn more_groups_lie_inside(tree: Tree, many: Int, few: Int, least_size: Int) {
+  require 1 <= few <= many, least_size >= 1, tree.has_cut(many, least_size)
+
+  claim tree.cut_into_with_strays(few, least_size) returns coarse
+    and lies_inside(tree.cut_into_with_strays(many, least_size), coarse)
+
+  made = last_cut(tree, many, least_size)
+  mergetrees.fewer_come_later(tree, made, few, least_size)
+  prove tree.has_cut(few, least_size)
+  finer_groups_lie_inside(
+    tree,
+    tree.cut_into_with_strays(many, least_size),
+    tree.cut_into_with_strays(few, least_size),
+    made,
+    last_cut(tree, few, least_size),
+  )
+}
+
+// A least size of 1 sets nothing aside, and gives the groups of a plain cut.
+pub proof fn size_one_keeps_cut_by_height(tree: Tree, height: F64) {
+  require not height.is_nan()
+
+  claim has_just(tree.cut_at_height_with_strays(height, 1), tree.cut_at_height(height))
+
+  size_one_keeps_groups(tree, tree.cut_at_height_with_strays(height, 1), tree.cut_at_height(height))
+}
+
+pub proof fn size_one_keeps_cut_by_count(tree: Tree, count: Int) {
+  require 1 <= count <= tree.size
+
+  claim has_just(tree.cut_into_with_strays(count, 1), tree.cut_into(count))
+
+  prove every made in 0..tree.size { tree.group_count(made, 1) == tree.size - made } by {
+    mergetrees.size_one_counts_all(tree, made)
+  }
+
+  prove tree.group_count(tree.size - count, 1) == count
+
+  size_one_keeps_groups(tree, tree.cut_into_with_strays(count, 1), tree.cut_into(count))
+}
+
 // Flipping branches never changes which items belong together, in a branch or in any cut. `flip`
 // and `order_leaves` both claim `is_flip_of`.
 pub proof fn flips_keep_branches(tree: Tree, flipped: Tree, at: Size, item: Size) {
@@ -76,6 +163,40 @@ pub proof fn flips_keep_cut_by_gap(tree: Tree, flipped: Tree) {
   prove every at in 1..tree.joins.size { identical(tree.gap_below(at), flipped.gap_below(at)) }
 
   flips_keep_cuts(tree, flipped, tree.cut_at_largest_gap(), flipped.cut_at_largest_gap())
+}
+
+pub proof fn flips_keep_strays_by_height(tree: Tree, flipped: Tree, height: F64, least_size: Int) {
+  require flipped.is_flip_of(tree), not height.is_nan(), least_size >= 1
+
+  spec before = tree.cut_at_height_with_strays(height, least_size)
+  spec after = flipped.cut_at_height_with_strays(height, least_size)
+
+  claim lies_inside(before, after) and lies_inside(after, before)
+
+  made = tree.size - tree.cut_at_height(height).count
+  mergetrees.flips_keep_sizes(tree, flipped, made, least_size)
+  prove tree.is_cut_after(made, before) and flipped.is_cut_after(made, after)
+}
+
+pub proof fn flips_keep_strays_by_count(tree: Tree, flipped: Tree, count: Int, least_size: Int) {
+  require flipped.is_flip_of(tree), count >= 1, least_size >= 1, tree.has_cut(count, least_size)
+
+  claim tree.cut_into_with_strays(count, least_size) returns before
+    and flipped.cut_into_with_strays(count, least_size) returns after
+    and lies_inside(before, after)
+    and lies_inside(after, before)
+
+  prove every made in 0..tree.joins.size + 1 {
+    flipped.group_count(made, least_size) == tree.group_count(made, least_size)
+  } by {
+    mergetrees.flips_keep_sizes(tree, flipped, made, least_size)
+  }
+
+  last = last_cut(tree, count, least_size)
+  mergetrees.flips_keep_sizes(tree, flipped, last, least_size)
+  prove flipped.has_cut(count, least_size)
+  prove tree.is_cut_after(last, tree.cut_into_with_strays(count, least_size))
+  prove flipped.is_cut_after(last, flipped.cut_into_with_strays(count, least_size))
 }
 
 // The order that the claims work out for some flips is the one that `leaves` gives after them.
@@ -184,6 +305,45 @@ spec fn only_splits(fine: Groups, coarse: Groups) -> Bool {
     every b in 0..fine.labels.size {
       if fine.labels[a] == fine.labels[b] { coarse.labels[a] == coarse.labels[b] }
     }
+  }
+}
+
+// Any two items that share a group in `fine` also share one in `coarse`, so neither is a stray.
+spec fn lies_inside(fine: GroupsWithStrays, coarse: GroupsWithStrays) -> Bool {
+  fine.labels.size == coarse.labels.size and every a in 0..fine.labels.size {
+    every b in 0..fine.labels.size {
+      if fine.labels[a] is not none and fine.labels[a] == fine.labels[b] {
+        coarse.labels[a] is not none and coarse.labels[a] == coarse.labels[b]
+      }
+    }
+  }
+}
+
+// The cut has these groups, and no strays.
+spec fn has_just(cut: GroupsWithStrays, groups: Groups) -> Bool {
+  cut.labels.size == groups.labels.size and every a in 0..cut.labels.size {
+    cut.labels[a] is not none and every b in 0..cut.labels.size {
+      (cut.labels[a] == cut.labels[b]) == (groups.labels[a] == groups.labels[b])
+    }
+  }
+}
+
+spec fn last_cut(tree: Tree, count: Int, least_size: Int) -> Int {
+  claim if tree.has_cut(count, least_size) { tree.is_last_cut(result, count, least_size) }
+
+  range_list(0, tree.joins.size + 1)
+      .find_last_where(made => tree.group_count(made, least_size) == count)
+    else 0
+}
+
+proof fn size_one_keeps_groups(tree: Tree, cut: GroupsWithStrays, groups: Groups) {
+  require tree.is_cut(groups), tree.is_cut_after(tree.size - groups.count, cut), cut.least_size == 1
+
+  claim has_just(cut, groups)
+
+  made = tree.size - groups.count
+  prove every item in 0..tree.size { cut.labels[item] is not none } by {
+    mergetrees.groups_only_grow(tree, item, made, made)
   }
 }
 
