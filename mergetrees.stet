@@ -13,6 +13,7 @@ import ./src/linkage as linkages
 import ./src/model { Group }
 import ./src/ordering
 import ./src/scoring
+import ./src/silhouette { is_score }
 import ./src/sweep
 
 pub type Linkage = linkages.Linkage

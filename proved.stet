@@ -1,13 +1,13 @@
 // Rules that compare several calls, or that follow from a call's claims. This file is only here for
 // its proofs, and the package's users can't import it.
 
-import ./mergetrees { Groups, GroupsWithStrays, Join, Linkage, Node, Tree }
+import ./mergetrees { Groups, GroupsWithStrays, Join, Linkage, Node, Scores, Suggestion, Tree }
 import ./src/distances { Distances }
 import ./src/model
 
 pub data Unmeasured {}
 
-// Generic code is only proved for the distance functions that it's passed. So these two pass one
+// Generic code is only proved for the distance functions that it's passed. So these pass one
 // that can give any number for any pair, or fail.
 pub fn build_by_any(items: [Int], linkage: Linkage, table: Map<(Int, Int), F64>) -> Tree {
   mergetrees.build(items, linkage, (a, b) => table.get((a, b)) else fail Unmeasured {})
@@ -17,6 +17,29 @@ pub fn order_by_any(edit tree: Tree, items: [Int], table: Map<(Int, Int), F64>) 
   require items.size == tree.size
 
   tree.order_leaves(items, (a, b) => table.get((a, b)) else fail Unmeasured {})
+}
+
+pub fn score_by_any(groups: Groups, items: [Int], table: Map<(Int, Int), F64>) -> Scores {
+  require items.size == groups.labels.size
+
+  groups.score(items, (a, b) => table.get((a, b)) else fail Unmeasured {})
+}
+
+pub fn suggest_by_any(
+  tree: Tree,
+  items: [Int],
+  least_size: Int,
+  greatest_count: Int,
+  table: Map<(Int, Int), F64>,
+) -> List<Suggestion> {
+  require items.size == tree.size
+
+  tree.suggest_cuts(
+    items,
+    least_size,
+    greatest_count,
+    (a, b) => table.get((a, b)) else fail Unmeasured {},
+  )
 }
 
 // A finer cut only splits the groups of a coarser one. Each way to cut claims `is_cut` of its

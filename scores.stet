@@ -20,6 +20,8 @@ pub fn Groups.score<T: Any, E>(self, items: [T], distance: fn(T, T) -> F64 fails
     fails E | BadDistance | TooFewGroups {
   require items.size == @labels.size
 
+  claim if succeeds { result.are_for(items.size) }
+
   @set_strays_aside(1).score(items, distance)
 }
 
@@ -30,6 +32,9 @@ pub fn GroupsWithStrays.score<T: Any, E>(
   distance: fn(T, T) -> F64 fails E,
 ) -> Scores fails E | BadDistance | TooFewGroups {
   require items.size == @labels.size
+
+  claim if succeeds { result.are_for(items.size) }
+  claim if @count < 2 { fails TooFewGroups }
 
   if @count < 2 { fail TooFewGroups { count: @count } }
   scoring.score(@members(), @strays(), items, distance)
@@ -45,9 +50,13 @@ pub type Suggestion {
   tree: Frozen<Tree>,
   least_size: Int,
 }
+  claim is_score(@score)
+  claim @count >= 2 and @least_size >= 1 and @tree.has_cut(@count, @least_size)
 
 // Returns what `cut_into_with_strays` gives for this count and the least size that was asked for.
 pub fn Suggestion.cut(self) -> GroupsWithStrays {
+  claim result.count == @count
+
   @tree.cut_into_with_strays(@count, @least_size) catch _ {
     panic("only counts that the tree can give are suggested")
   }
@@ -66,21 +75,69 @@ pub fn Tree.suggest_cuts<T: Any, E>(
 ) -> List<Suggestion> fails E | BadDistance | BadLeastSize {
   require items.size == @size
 
+  claim if least_size < 1 { fails BadLeastSize }
+
+  // It lists just the counts that the tree can give, each once, and the best first.
+  claim if succeeds {
+    every count: Int {
+      result.any(each => each.count == count)
+        == (2 <= count <= greatest_count and @has_cut(count, least_size))
+    }
+  }
+
+  claim if succeeds { are_ranked(result) }
+  claim if succeeds {
+    every each in result {
+      each.least_size == least_size and identical(each.tree, Frozen.of(self))
+    }
+  }
+
   if least_size < 1 { fail BadLeastSize { least_size } }
   counts = @group_counts(least_size)
 
   // The last cut with more groups comes before the last one with fewer, so these are ascending.
+  most = min(greatest_count, most_of(counts))
   var made = List<Size>()
-  for count in reverse 2..min(greatest_count, most_of(counts)) + 1 {
+  for count in reverse 2..most + 1 {
+    invariant made.size == max(most + 1 - max(count, 2), 0)
+    invariant every at, joins in made { joins < counts.size and counts[joins] == most - at }
+
     made.push(last_cut_with(counts, count) else panic("a join changes the count by at most 1"))
   }
 
   tree = Frozen.of(self)
   var suggestions = List<Suggestion>()
   for at, score in sweep.score_cuts(self, made, least_size, items, distance) {
+    invariant suggestions.size == at
+    invariant every place, each in suggestions {
+      each.count == most - place and each.least_size == least_size and identical(each.tree, tree)
+    }
+
     suggestions.push(Suggestion { count: counts[made[at]], score, tree, least_size })
   }
 
-  suggestions.sort_with((a, b) => a.score > b.score or (a.score == b.score and a.count < b.count))
-  suggestions
+  prove every count in 2..most + 1 { suggestions[most - count].count == count }
+  best_first(suggestions)
+}
+
+fn best_first(suggestions: [Suggestion]) -> List<Suggestion> {
+  proved require every later in 0..suggestions.size {
+    every earlier in 0..later { suggestions[earlier].count != suggestions[later].count }
+  }
+
+  claim is_permutation(result, suggestions) and are_ranked(result)
+
+  var ranked = copy suggestions
+  ranked.sort_with((a, b) => a.score > b.score or (a.score >= b.score and a.count < b.count))
+  ranked
+}
+
+// No count comes twice, no score is above an earlier one, and of equal scores, fewer groups come
+// first.
+pub spec fn are_ranked(suggestions: [Suggestion]) -> Bool {
+  every later, b in suggestions {
+    every a in suggestions[..later] {
+      a.count != b.count and a.score >= b.score and (a.score > b.score or a.count < b.count)
+    }
+  }
 }

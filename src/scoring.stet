@@ -4,7 +4,7 @@
 // groups there are.
 
 import ./distances { BadDistance, measure_pair }
-import ./silhouette { Amount }
+import ./silhouette { Amount, MeanScore, is_score }
 
 pub data Scores {
   // The mean of `of_items`, strays included.
@@ -29,6 +29,8 @@ pub fn score<T: Any, E>(
   items: [T],
   distance: fn(T, T) -> F64 fails E,
 ) -> Scores fails E | BadDistance {
+  claim if succeeds { result.are_for(items.size) }
+
   var tally = Tally {
     totals: List.filled(items.size, Amount.zero()),
     nearest: List<Neighbor?>.filled(items.size, none),
@@ -61,8 +63,11 @@ pub fn score<T: Any, E>(
   // No score needs these, but a bad distance is refused wherever it is, as in building.
   tally.measure_within(strays, items, distance)
 
+  var overall = MeanScore.new()
+  for each in of_items { overall.add(each) }
+
   Scores {
-    overall: of_items.sum() / F64(items.size),
+    overall: overall.value(),
     of_items,
     nearest_groups: List.filled_by(items.size, item => tally.nearest_to(item).group),
   }
@@ -106,4 +111,12 @@ fn Tally.consider(edit self, these: [Size], group: Size, group_size: Size) {
 
 fn Tally.nearest_to(self, item: Size) -> Neighbor {
   @nearest[item] else panic("of two groups, one isn't this item's")
+}
+
+// Whether there's an entry for each of this many items, and every score is from -1 to 1.
+pub spec fn Scores.are_for(self, item_count: Int) -> Bool {
+  @of_items.size == item_count
+    and @nearest_groups.size == item_count
+    and is_score(@overall)
+    and every each in @of_items { is_score(each) }
 }

@@ -8,7 +8,7 @@
 
 import ../mergetrees { Node, Tree }
 import ./distances { BadDistance, measure_pair }
-import ./silhouette { Amount }
+import ./silhouette { Amount, MeanScore, is_score }
 import ./staircase { Span, Staircase }
 
 // `cuts` are those that have made this branch, and haven't yet joined it to another.
@@ -23,6 +23,10 @@ pub fn score_cuts<T: Any, E>(
   items: [T],
   distance: fn(T, T) -> F64 fails E,
 ) -> List<F64> fails E | BadDistance {
+  claim if succeeds {
+    result.size == made.size and every score in result { is_score(score) }
+  }
+
   branches = in_sweep_order(tree, made)
   var leaves = List<Size>(), nearest = List.filled(tree.size, Staircase.new(0))
   for branch in branches {
@@ -32,10 +36,9 @@ pub fn score_cuts<T: Any, E>(
     }
   }
 
-  // For each branch that's been passed and not yet joined, each waiting item's total distance to
-  // it.
+  // Each waiting item's total distance to each branch that's been passed and not yet joined.
   var unjoined = List<List<Amount>>(), waiting = leaves[..]
-  var sums = List.filled(made.size, 0.0)
+  var overall = List.filled(made.size, MeanScore.new())
   for at, branch in branches {
     if branch.node is :leaf(item) {
       waiting = waiting[1..]
@@ -46,12 +49,8 @@ pub fn score_cuts<T: Any, E>(
 
       var others = replace(edit nearest[item], Staircase.new(0))
       totals = unjoined.map(each => each[item])
-      for (cuts, own) in look_ahead(branches[at + 1..], least_size, row, totals, edit others) {
-        for cut in cuts.start..cuts.end {
-          sums[cut] += silhouette.of_item(own, others.mean_in(cut))
-        }
-      }
-
+      own = look_ahead(branches[at + 1..], least_size, row, totals, edit others)
+      for cut, score in score_item(own, others, made.size) { overall[cut].add(score) }
       unjoined.push(row)
     } else {
       second = unjoined.pop() else panic("a join comes after its branches")
@@ -67,7 +66,19 @@ pub fn score_cuts<T: Any, E>(
     }
   }
 
-  sums.map(sum => sum / F64(tree.size))
+  overall.map(mean => mean.value())
+}
+
+// Returns an item's score in each cut. In those that `own` doesn't cover, it's alone or a stray.
+fn score_item(own: [(Span, Amount)], others: Staircase, cut_count: Size) -> List<F64> {
+  claim every score in result { is_score(score) }
+
+  var scores = List.filled(cut_count, 0.0)
+  for (cuts, mean) in own {
+    for cut in cuts.start..cuts.end { scores[cut] = silhouette.of_item(mean, others.mean_in(cut)) }
+  }
+
+  scores
 }
 
 // Runs the rest of the sweep for one item. `row` has its distances to the waiting items, and
