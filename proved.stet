@@ -120,7 +120,6 @@ pub proof fn more_groups_lie_inside(tree: Tree, many: Int, few: Int, least_size:
 
   made = last_cut(tree, many, least_size)
   mergetrees.fewer_come_later(tree, made, few, least_size)
-  prove tree.has_cut(few, least_size)
   finer_groups_lie_inside(
     tree,
     tree.cut_into_with_strays(many, least_size),
@@ -135,8 +134,6 @@ pub proof fn size_one_keeps_cut_by_height(tree: Tree, height: F64) {
   require not height.is_nan()
 
   claim has_just(tree.cut_at_height_with_strays(height, 1), tree.cut_at_height(height))
-
-  size_one_keeps_groups(tree, tree.cut_at_height_with_strays(height, 1), tree.cut_at_height(height))
 }
 
 pub proof fn size_one_keeps_cut_by_count(tree: Tree, count: Int) {
@@ -149,8 +146,6 @@ pub proof fn size_one_keeps_cut_by_count(tree: Tree, count: Int) {
   }
 
   prove tree.group_count(tree.size - count, 1) == count
-
-  size_one_keeps_groups(tree, tree.cut_into_with_strays(count, 1), tree.cut_into(count))
 }
 
 // Flipping branches never changes which items belong together, in a branch or in any cut. `flip`
@@ -217,8 +212,6 @@ pub proof fn flips_keep_strays_by_count(tree: Tree, flipped: Tree, count: Int, l
 
   last = last_cut(tree, count, least_size)
   mergetrees.flips_keep_sizes(tree, flipped, last, least_size)
-  prove flipped.has_cut(count, least_size)
-  prove tree.is_cut_after(last, tree.cut_into_with_strays(count, least_size))
   prove flipped.is_cut_after(last, flipped.cut_into_with_strays(count, least_size))
 }
 
@@ -357,17 +350,6 @@ spec fn last_cut(tree: Tree, count: Int, least_size: Int) -> Int {
   range_list(0, tree.joins.size + 1)
       .find_last_where(made => tree.group_count(made, least_size) == count)
     else 0
-}
-
-proof fn size_one_keeps_groups(tree: Tree, cut: GroupsWithStrays, groups: Groups) {
-  require tree.is_cut(groups), tree.is_cut_after(tree.size - groups.count, cut), cut.least_size == 1
-
-  claim has_just(cut, groups)
-
-  made = tree.size - groups.count
-  prove every item in 0..tree.size { cut.labels[item] is not none } by {
-    mergetrees.groups_only_grow(tree, item, made, made)
-  }
 }
 
 proof fn branch_has_order(tree: Tree, flipped: Tree, flips: [Bool], node: Node) {

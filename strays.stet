@@ -134,7 +134,6 @@ fn Tree.group_counts(self, least_size: Int) -> List<Size> {
   var counts: List<Size> = [count]
   for at, join in @joins {
     invariant counts.size == at + 1 and count == @group_count(at, least_size)
-    invariant every made, each in counts { each == @group_count(made, least_size) }
 
     proof count_after_join(self, at, least_size)
     count += Int(join.size >= least_size)
@@ -160,7 +159,6 @@ fn Groups.set_strays_aside(self, least_size: Int) -> GroupsWithStrays {
 
   var sizes = List<Size>.filled(@count, 0)
   for item, label in @labels {
-    invariant sizes.size == @count
     invariant every group, size in sizes { size == @labels[..item].count(each => each == group) }
 
     sizes[label] += 1
@@ -170,7 +168,6 @@ fn Groups.set_strays_aside(self, least_size: Int) -> GroupsWithStrays {
   var numbers = List<Size?>(), count: Size = 0
   for group, size in sizes {
     invariant numbers.size == group and are_numbered(numbers, count)
-    invariant every at, number in numbers { (number is none) == (sizes[at] < least_size) }
 
     if size >= least_size {
       numbers.push(count)

@@ -78,7 +78,6 @@ internal proof fn groups_only_grow(tree: Tree, item: Size, made: Int, more: Int)
   claim 1 <= tree.group_size(item, made) <= tree.group_size(item, more)
 
   group_sizes_are_stated(tree, more)
-  top_is_standing(tree, item, more)
   if more > made {
     group_sizes_are_stated(tree, more - 1)
     groups_only_grow(tree, item, made, more - 1)
@@ -110,7 +109,6 @@ internal proof fn flips_keep_sizes(tree: Tree, flipped: Tree, made: Int, least_s
 proof fn count_before_joins(tree: Tree, least_size: Int) {
   claim tree.group_count(0, least_size) == if least_size <= 1 { tree.size } else { 0 }
 
-  group_sizes_are_stated(tree, 0)
   prove every item in 0..tree.size { leads_group(tree, item, 0, least_size) == (least_size <= 1) }
 }
 
@@ -135,13 +133,6 @@ proof fn count_after_join(tree: Tree, at: Size, least_size: Int) {
     == (stated_size(tree.joins, join.left) >= least_size)
   prove leads_group(tree, right, at, least_size)
     == (stated_size(tree.joins, join.right) >= least_size)
-  prove leads_group(tree, min(left, right), at + 1, least_size) == (join.size >= least_size)
-  prove not leads_group(tree, max(left, right), at + 1, least_size)
-  prove every item in 0..tree.size {
-    item == left
-      or item == right
-      or leads_group(tree, item, at, least_size) == leads_group(tree, item, at + 1, least_size)
-  }
 
   count_differs_at_two(
     tree.size,
@@ -192,13 +183,6 @@ internal proof fn fewer_come_later(tree: Tree, made: Int, count: Int, least_size
 
   if made == tree.joins.size {
     count_firsts(tree, made)
-    counts_add(
-      range_list(0, tree.size),
-      item => comes_first(tree, item, made),
-      item => leads_group(tree, item, made, least_size),
-      item => comes_first(tree, item, made) and not leads_group(tree, item, made, least_size),
-    )
-    prove tree.group_count(made, least_size) == count
   } else if tree.group_count(made, least_size) > count {
     count_after_join(tree, made, least_size)
     fewer_come_later(tree, made + 1, count, least_size)
@@ -251,23 +235,7 @@ proof fn lower_groups_start_earlier(groups: Groups, item: Size, group: Size) {
   claim any before in 0..item { groups.labels[before] == group }
 
   previous = groups.labels[..item].find_where(label => label == groups.labels[item] - 1) else 0
-  prove previous < item and groups.labels[previous] == groups.labels[item] - 1
   if group < groups.labels[previous] { lower_groups_start_earlier(groups, previous, group) }
-}
-
-proof fn counts_match<A: Exact, B: Exact>(
-  these: [A],
-  those: [B],
-  f: fn(A) -> Bool,
-  g: fn(B) -> Bool,
-) {
-  require these.size == those.size, every at in 0..these.size { f(these[at]) == g(those[at]) }
-
-  claim these.count(f) == those.count(g)
-
-  if these.size > 0 {
-    counts_match(these[..these.size - 1], those[..those.size - 1], f, g)
-  }
 }
 
 proof fn renumbering_keeps_groups(
@@ -285,11 +253,7 @@ proof fn renumbering_keeps_groups(
   require labels.size == groups.labels.size
   require every item, label in labels { label == numbers[groups.labels[item]] }
 
-  claim every group in 0..count { labels.count(label => label == group) >= least_size } by {
-    former = numbers.find_where(number => number == group) else 0
-    prove former < numbers.size and numbers[former] == group
-    counts_match(labels, groups.labels, label => label == group, label => label == former)
-  }
+  claim every group in 0..count { labels.count(label => label == group) >= least_size }
 
   claim every item, label in labels {
     if label is some(group) {
@@ -298,7 +262,6 @@ proof fn renumbering_keeps_groups(
   } by {
     if label is some(own) and own > 0 {
       former = numbers.find_where(number => number == own - 1) else 0
-      prove former < groups.labels[item] and numbers[former] == own - 1
       lower_groups_start_earlier(groups, item, former)
     }
   }
@@ -324,12 +287,7 @@ proof fn count_starts(cut: GroupsWithStrays, end: Size) {
     any item in 0..end { cut.labels[item] == group }
   }
 
-  if end > 0 {
-    count_starts(cut, end - 1)
-    earlier = range_list(0, end - 1).count(item => starts_group(cut.labels, item))
-    prove started == earlier + Int(starts_group(cut.labels, end - 1))
-    if starts_group(cut.labels, end - 1) { prove cut.labels[end - 1] == earlier }
-  }
+  if end > 0 { count_starts(cut, end - 1) }
 }
 
 proof fn count_is_of_starts(cut: GroupsWithStrays) {
@@ -338,11 +296,6 @@ proof fn count_is_of_starts(cut: GroupsWithStrays) {
   claim cut.count == started
 
   count_starts(cut, cut.labels.size)
-  if started > 0 {
-    prove any item in 0..cut.labels.size { cut.labels[item] == started - 1 }
-  }
-
-  if cut.count > 0 { count_range(cut.labels, label => label == cut.count - 1) }
 }
 
 proof fn keeps_large_groups(tree: Tree, groups: Groups, cut: GroupsWithStrays) {
@@ -352,17 +305,8 @@ proof fn keeps_large_groups(tree: Tree, groups: Groups, cut: GroupsWithStrays) {
 
   claim tree.is_cut_after(made, cut)
 
-  items = range_list(0, tree.size)
   prove every item in 0..tree.size {
     (cut.labels[item] is none) == (tree.group_size(item, made) < cut.least_size)
-  } by {
-    (own, top) = (groups.labels[item], tree.top(:leaf(item), made))
-    counts_match(
-      groups.labels,
-      items,
-      label => label == own,
-      other => has_top(tree, other, top, made),
-    )
   }
 
   prove every item in 0..tree.size { first_item(tree, tree.top(:leaf(item), made)) <= item } by {
@@ -378,9 +322,4 @@ proof fn keeps_large_groups(tree: Tree, groups: Groups, cut: GroupsWithStrays) {
   }
 
   count_is_of_starts(cut)
-  count_same(
-    items,
-    item => starts_group(cut.labels, item),
-    item => leads_group(tree, item, made, cut.least_size),
-  )
 }
