@@ -14,6 +14,20 @@ import ./staircase { Span, Staircase }
 // `cuts` are those that have made this branch, and haven't yet joined it to another.
 data Branch { node: Node, size: Size, cuts: Span }
 
+type Sweep {
+  least_size: Int,
+
+  // For each branch that's been passed and not yet joined, each waiting item's total distance to
+  // it.
+  unjoined: List<List<Amount>>,
+
+  // For each waiting item, the nearest of the groups that have been passed.
+  nearest: List<Staircase>,
+
+  // For each cut, the score of the items that have been passed.
+  overall: List<MeanScore>,
+}
+
 // Returns the score of each cut. `made` has the number of joins that each makes, in ascending
 // order. Every cut has to have two or more groups of the least size.
 pub fn score_cuts<T: Any, E>(
@@ -28,17 +42,22 @@ pub fn score_cuts<T: Any, E>(
   }
 
   branches = in_sweep_order(tree, made)
-  var leaves = List<Size>(), nearest = List.filled(tree.size, Staircase.new(0))
+  var sweep = Sweep {
+    least_size,
+    unjoined: [],
+    nearest: List.filled(tree.size, Staircase.new(0)),
+    overall: List.filled(made.size, MeanScore.new()),
+  }
+
+  var leaves = List<Size>()
   for branch in branches {
     if branch.node is :leaf(item) {
       leaves.push(item)
-      nearest[item] = Staircase.new(branch.cuts.end)  // Until then, it's alone and scores 0.
+      sweep.nearest[item] = Staircase.new(branch.cuts.end)  // Until then, it's alone and scores 0.
     }
   }
 
-  // Each waiting item's total distance to each branch that's been passed and not yet joined.
-  var unjoined = List<List<Amount>>(), waiting = leaves[..]
-  var overall = List.filled(made.size, MeanScore.new())
+  var waiting = leaves[..]
   for at, branch in branches {
     if branch.node is :leaf(item) {
       waiting = waiting[1..]
@@ -47,26 +66,37 @@ pub fn score_cuts<T: Any, E>(
         row[other] = Amount.of(measure_pair(items, item, other, distance))
       }
 
-      var others = replace(edit nearest[item], Staircase.new(0))
-      totals = unjoined.map(each => each[item])
-      own = look_ahead(branches[at + 1..], least_size, row, totals, edit others)
-      for cut, score in score_item(own, others, made.size) { overall[cut].add(score) }
-      unjoined.push(row)
+      sweep.pass_leaf(item, row, branches[at + 1..])
     } else {
-      second = unjoined.pop() else panic("a join comes after its branches")
-      edit first = unjoined[unjoined.size - 1]
-      for other in waiting { first[other].add(second[other]) }
+      sweep.pass_join(waiting)
     }
 
-    if branch.is_ever_a_group(least_size) {
-      totals = unjoined[unjoined.size - 1]
-      for other in waiting {
-        nearest[other].lower(branch.cuts, totals[other].divided_by(branch.size))
-      }
-    }
+    if branch.is_ever_a_group(least_size) { sweep.offer_as_nearest(branch, waiting) }
   }
 
-  overall.map(mean => mean.value())
+  sweep.overall.map(mean => mean.value())
+}
+
+// Scores an item in every cut. `row` has its distances to the items in the `rest` of the sweep.
+fn Sweep.pass_leaf(edit self, item: Size, take row: List<Amount>, rest: [Branch]) {
+  var others = replace(edit @nearest[item], Staircase.new(0))
+  own = look_ahead(rest, @least_size, row, @unjoined.map(totals => totals[item]), edit others)
+  for cut, score in score_item(own, others, @overall.size) { @overall[cut].add(score) }
+  @unjoined.push(row)
+}
+
+fn Sweep.pass_join(edit self, waiting: [Size]) {
+  second = @unjoined.pop() else panic("a join comes after its branches")
+  edit first = @unjoined[@unjoined.size - 1]
+  for item in waiting { first[item].add(second[item]) }
+}
+
+// `branch` is the one that has just been passed.
+fn Sweep.offer_as_nearest(edit self, branch: Branch, waiting: [Size]) {
+  totals = @unjoined[@unjoined.size - 1]
+  for item in waiting {
+    @nearest[item].lower(branch.cuts, totals[item].divided_by(branch.size))
+  }
 }
 
 // Returns an item's score in each cut. In those that `own` doesn't cover, it's alone or a stray.
