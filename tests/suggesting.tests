@@ -111,6 +111,24 @@ test "so it is where many strays join between one count and the next" {
   expect_as_defined(from_table(table, each(Linkage.all)), table, each(1, 2, 3, 5), 60)
 }
 
+test "scores stay in range and agree, however extreme the distances" (
+  seed: Int,
+  size: Count,
+  least_size: LeastSize,
+) {
+  extremes = [0.0, 5e-324, 1.5e-323, 1e-300, 1.0, 4e269, 6e269, 1e308, F64.max_value()]
+  lowest = each(0..extremes.size)
+  kinds = extremes[lowest..].first_items(each(3, 9))
+  table = arbitrary_table(seed, size, kinds.size)
+    .map(row => row.map(kind => kinds[kind.to_int_clamped(0, kinds.size - 1)]))
+  tree = from_table(table, :complete)
+  for suggestion in tree.suggest_cuts(positions(size), least_size, size, (a, b) => table[a][b]) {
+    scores = suggestion.cut().score(positions(size), (a, b) => table[a][b])
+    expect (scores.of_items + [scores.overall, suggestion.score]).all(each => -1.0 <= each <= 1.0)
+    expect suggestion.score.is_near(scores.overall, 1e-14)
+  }
+}
+
 test "flips change no suggestion or score, even in its last digit" (
   seed: Int,
   size: Count,
