@@ -53,4 +53,11 @@ fn main() {
   Console.print("Largest gap: {describe(tree.cut_at_largest_gap())}")
   Console.print("Two groups:  {describe(tree.cut_into(2))}")
   Console.print("At 550 km:   {describe(tree.cut_at_height(550.0))}")
+
+  for suggestion in tree.suggest_cuts(cities, 2, 5, kilometers) {
+    strays = suggestion.cut().strays().map(item => cities[item].name)
+    Console.print(
+      "{suggestion.count} groups score {suggestion.score.to_fixed(2)}, with strays {strays}"
+    )
+  }
 }

@@ -1,6 +1,6 @@
 import system { FakeLog, FakeStdout }
 
-test "the largest gap finds the three regions" {
+test "the largest gap and the best score find the three regions" {
   var stdout = FakeStdout.new()
   code = with Console = edit stdout, Log = FakeLog.new() { main() }
   expect code == 0
@@ -9,4 +9,5 @@ test "the largest gap finds the three regions" {
     .has(
       "Largest gap: Lisbon, Madrid, Barcelona | Oslo, Helsinki, Stockholm | Athens, Istanbul, Sofia"
     )
+  expect stdout.out.utf8_lossy().lines().has("3 groups score 0.75, with strays []")
 }
