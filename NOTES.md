@@ -7,6 +7,11 @@
 - **If several distances are bad, do scoring and suggesting have to name the one that building
   would?** We say no. They stop at the first that they meet, and they take the pairs group by group,
   since building's order would need a sum for each item and group at once.
+- **Does suggesting need far less memory than building for every greatest count?** It does for the
+  counts that an analyst would ask for, and for every count on the points that we tried. But with
+  each pair measured once, an item has to remember its nearest group in each cut. If the tree is a
+  long chain of small groups and thousands of counts are asked for, that can take twice building's
+  memory (README.md has the figures). We allow it. The alternative is to measure some pairs again.
 
 ## Rules that must always hold
 1. Every item is exactly one leaf.

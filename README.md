@@ -2,7 +2,8 @@
 
 A Stet package for seeing how items group at every scale. Give it any items and a distance
 function, and it joins the closest groups until there's one tree. You can cut that tree into flat
-groups, and flip its branches so that neighboring leaves are as alike as possible.
+groups, set wild items aside, ask how many groups there seem to be, and flip its branches so that
+neighboring leaves are as alike as possible.
 
 Add it to your program with `stet add PATH/TO/THIS/FOLDER analysis/mergetrees`.
 
@@ -53,7 +54,7 @@ If your function fails, so does `build`, with your failure.
 | `joins` | Each join's `left`, `right`, `height` and `size`, from the lowest to the highest. |
 | `size`, `root()`, `height(node)`, `leaf_count(node)`, `has(node)` | What you need to walk or draw the tree. A node is `:leaf(item)` or `:join(at)`. |
 
-A cut returns `Groups`, which has a `count`, the `labels` that give each item's group, and
+These cuts return `Groups`, which has a `count`, the `labels` that give each item's group, and
 `members()`, which lists each group's items. Groups are numbered from 0, in the order of their first
 items.
 
@@ -68,11 +69,55 @@ take one, they hide the ordinary ones. With item 0 at 89, 60 and 21 from three o
 apart, average linkage's order uses the 89 where the 60 would do. Near 1e308, stand-ins can also
 make ordering or Ward linkage fail with `Overflow`.
 
+## Strays, scores and suggestions
+Wild items tend to take groups of their own. If you give a cut a least group size, the items in
+smaller groups become *strays*, which are in no group.
+
+```stet
+prices = [100.0, 0.0, 2.0, 10.0, 13.0, 30.0, 34.0]
+tree = mergetrees.build(prices, :complete, apart)
+
+suggestions = tree.suggest_cuts(prices, least_size: 2, greatest_count: 10, distance: apart)
+for each in suggestions {
+  Console.print("{each.count}: {each.score.to_fixed(2)}")  // 3: 0.66, then 2: 0.63
+}
+
+if suggestions.first() is some(best) {
+  cut = best.cut()
+  Console.print("{cut.members()} {cut.strays()}")  // [[1, 2], [3, 4], [5, 6]] [0]
+  Console.print("{cut.score(prices, apart).nearest_groups}")  // [2, 1, 1, 0, 0, 1, 1]
+}
+```
+
+| Call | What it gives |
+|-|-|
+| `cut_at_height_with_strays(height, least_size)` | The groups of `cut_at_height` that are large enough. There may be none. |
+| `cut_into_with_strays(count, least_size)` | Exactly that many groups that are large enough. Of the cuts that have that many, it's the one that makes the most joins. |
+| `score(items, distance)`, on any cut | `Scores`, with the cut's score as `overall`, each item's in `of_items`, and each item's nearest other group in `nearest_groups`. |
+| `suggest_cuts(items, least_size, greatest_count, distance)` | A `Suggestion` for each count from 2 to the greatest that the tree can give, with its `count`, `score` and `cut()`. The best comes first, and of equal scores, the one with fewer groups. The list may be empty. |
+
+These cuts return `GroupsWithStrays`. It's like `Groups`, but a stray's label is `none`, and
+`strays()` lists them in ascending order.
+
+A score is a *silhouette*, from −1 to 1, and higher is better. For an item, let *a* be its mean
+distance to the rest of its group, and *b* the smallest of its mean distances to each other group.
+It scores (b − a) / max(a, b), or 0 if both are 0, if it's alone in its group, or if it's a stray.
+Its nearest group is the one that gives *b*, or the lowest of those whose computed means tie. A
+stray has a nearest group too, but is in nobody's means. The cut's score is the mean over all items,
+so setting items aside earns nothing.
+
+Scoring and suggesting take the items that you built the tree from. They call `distance` once for
+each pair, with the earlier item first, and fail if it does. Flips change none of their answers.
+
+## Failures
 | Failure | When |
 |-|-|
 | `BadDistance` | A distance is negative, infinite or NaN. It names the pair. |
 | `Overflow` | A Ward distance, or the excess of every order, is too large for an F64. |
 | `BadCut` | The height is NaN, or the count isn't from 1 to the number of items. An empty tree takes a count of 0. |
+| `TooManyGroups` | With a least size, the count is more than any cut has, or than there are items. It gives the `most` that this size allows. |
+| `BadLeastSize` | The least size is below 1. |
+| `TooFewGroups` | The cut to be scored has fewer than two groups. |
 
 Passing a node or a join that the tree doesn't have, or the wrong number of items, panics.
 
@@ -85,6 +130,14 @@ at these sizes. The times are for points in a plane, on one core.
 | 5,000 | 0.4 s, 100 MB | 5 s, 350 MB |
 | 10,000 | 2 s, 400 MB | 43 s, 1.4 GB |
 | 40,000 | 42 s, 6.4 GB | |
+
+Scoring takes O(n²) time and O(n) memory. For 10,000 points, that's under a second, however many
+groups there are. Suggesting up to 20 groups for them takes 0.7 s and 11 MB, and suggesting every
+count takes 7 s and 22 MB.
+
+At worst, suggesting k counts takes O(n²k) time and O(nk) memory. That only matters if k is in the
+thousands and the tree is a long chain of small groups. With 5,000 pairs that join one by one, every
+count took 90 s and 890 MB, which is more than building.
 
 ## What's proved
 These hold for every call that returns, whatever the distances are, and with floats' real rounding.
@@ -118,9 +171,21 @@ Of `order_leaves`, these are proved too.
 - It refuses the distances that `build` does. If there's none, and your function doesn't fail, it
   fails just when every order's excess overflows.
 
-`build` and `order_leaves` are generic, so their own few lines are proved for the item types and
-distance functions that this project passes. One of those looks its answers up in any table, and may
-fail. None has side effects. The code beneath them, which only sees numbers, is proved for any.
+Of strays, scores and suggestions, these are proved.
+- Every item is in exactly one group or is a stray, and no group is below the least size. An item is
+  a stray just if its group is too small. Groups are numbered by their first items, without holes.
+- A cut by height makes just the joins at or below it. A cut by count has that many groups, and no
+  cut with more joins does. Each is refused only for the reasons above, and `most` is right.
+- With one least size, each group of a finer cut lies inside one group of a coarser cut. A cut is
+  finer if it makes fewer joins, as it does for a lower height or a greater count.
+- A least size of 1 gives the plain cut's groups, and flips change no cut's groups or strays.
+- Every score is a number from −1 to 1. That it's the right number is only tested.
+- Suggestions are of just the counts that the tree can give, each once, in the order given above.
+
+The functions that take a distance function are generic, so their own lines are proved for the item
+types and distance functions that this project passes. One of those looks its answers up in any
+table, and may fail. None has side effects. The code beneath them, which only sees numbers, is
+proved for any.
 
 ## What's only tested
 - That Ward's formula adds up to its definition by centers, and that average and Ward heights are
@@ -131,6 +196,10 @@ fail. None has side effects. The code beneath them, which only sees numbers, is 
   every order of trees with up to 9 leaves, and use a slower search on trees with up to 90.
 - That the comparison of two orders is exact, so that leaves only move if their true sum gets
   smaller, and that ordering again changes nothing.
+- That scores and nearest groups follow their definitions, that a suggestion has its cut's score,
+  and that flips change neither. The tests work them out plainly for up to 60 items, try distances
+  from the smallest F64 to the largest, and compare suggesting with scoring for 10,000.
+- That scoring and suggesting refuse just the distances that `build` does.
 - That a failure names the right pair, or is the one that your function gave.
 - The rules in NOTES.md about which branch is on the left, that `members()` lists items in
   ascending order, and that `distance` is called just once for each pair.
