@@ -1,22 +1,24 @@
 # Notes
 
 ## Open questions about the spec
-- **What does a cut with a least size say of a count above the number of items?** Such a count is
-  refused today, and no cut has that many groups either. We refuse it in the second way, which says
-  the most groups that the size allows. A count that's too low is refused as by `cut_into`.
-- **If several distances are bad, do scoring and suggesting have to name the one that building
-  would?** We say no. They stop at the first that they meet, and they take the pairs group by group,
-  since building's order would need a sum for each item and group at once.
-- **Does suggesting need far less memory than building for every greatest count?** It does for the
-  counts that an analyst would ask for, and for every count on the points that we tried. But with
-  each pair measured once, an item has to remember its nearest group in each cut. If the tree is a
-  long chain of small groups and thousands of counts are asked for, that can take twice building's
-  memory (README.md has the figures). We allow it. The alternative is to measure some pairs again.
+- **Do cuts that place their strays have to nest?** The ticket puts each stray in its nearest group,
+  calls the result a cut like any other, and doesn't lift rules 3 and 10. These can't always both
+  hold, and where they clash we keep the rules. By complete linkage, with a least size of 2:
+  - Of 0, 2, 10, 13, 36, 60 and 64, count 2 has {36, 60, 64}. At count 3, 36 is a stray and is
+    nearest to {10, 13}, but we keep it with {60, 64}.
+  - Of 0, 1, 10, 11, 30, 31, 200 and 300, count 2 has {200, 300}. At count 3 both are strays, and
+    any group that took one would straddle two of count 2's. We refuse count 3.
+
+  If they needn't nest, each stray can take the nearest of all groups, and that refusal can go.
+- **Do they have to nest with the other kinds of cut?** We say no, beyond what rule 10 says, since
+  the ticket's own cases don't. Its case 2 gives {50, 10, 14} and {0, 2}, where the plain cut into 2
+  leaves 50 alone. Holding them to the plain cuts would refuse every cut that has a stray to place.
 
 ## Rules that must always hold
 1. Every item is exactly one leaf.
 2. No join is lower than the joins beneath it.
-3. A finer cut only splits the groups of a coarser one.
+3. A finer cut only splits the groups of a coarser one. That's so of any two plain cuts, and of any
+   two that place their strays by the same least size and distances.
 4. Flipping branches never changes which items belong together.
 5. Each join is of the two closest groups, and its height is the distance between them.
 6. A cut gives what was asked for: that many groups, or the groups as they are at that height.
@@ -26,9 +28,12 @@
    that can't be improved. Ordering again by the same distances changes nothing.
 9. Every item is in exactly one group or is a stray, and no group is below the least size.
 10. With one least size, each group of a finer cut lies inside one group of a coarser cut. The finer
-    cut is the one that makes fewer joins. By height, it may have fewer groups too.
+    cut is the one that makes fewer joins. By height, it may have fewer groups too. If only the
+    finer cut places its strays, this leaves out the items that the coarser one has in no group.
 11. Every score is a number from −1 to 1, for any distances that aren't refused.
 12. Flips change no cut, score or suggestion.
+13. Once strays are placed, every item is in exactly one of as many groups as were asked for. Items
+    that weren't strays are together just if they were together before.
 
 ## Other rules that a user would notice
 - Where several pairs of groups are equally close, any of them may be joined first. The same items
@@ -52,6 +57,16 @@
 - No items give an empty tree, which has no root and no groups. It takes a count of 0 with any least
   size, and no other tree does, even where every item could be a stray.
 - A least size below 1 is refused before a height or a count is looked at.
+- With a least size, a count above the number of items is refused as `TooManyGroups`, and one that's
+  too low as by `cut_into`.
+- If several distances are bad, scoring, suggesting and placing name the first that they meet, which
+  needn't be the one that building would.
+- Suggesting thousands of counts may take more memory than building, so that each pair is only
+  measured once.
 - Scoring and suggesting check every pair's distance, even between two strays, or when there's
   nothing to suggest. A cut with too few groups or a bad least size is refused before any is asked.
 - A greatest count below 2 suggests nothing, and one above the number of items does no harm.
+- Placing strays refuses a count or a least size before it asks for any distance. It only checks the
+  distances that it asks for, each of which has a stray at one end.
+- Placing adds up a mean branch by branch, and scoring item by item. So if two means only differ by
+  rounding, they may not agree on which group is nearer.
