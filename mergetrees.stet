@@ -5,7 +5,7 @@
 
 pub module
 
-part cuts, strays, scores, proofs/closest, proofs/lemmas, proofs/sizes
+part cuts, strays, placing, scores, proofs/closest, proofs/lemmas, proofs/sizes
 
 import ./src/chain { Merge, is_absorbed }
 import ./src/distances { Distances }
@@ -13,7 +13,7 @@ import ./src/linkage as linkages
 import ./src/model { Group }
 import ./src/ordering
 import ./src/scoring
-import ./src/silhouette { is_score }
+import ./src/silhouette { Amount, is_score }
 import ./src/sweep
 
 pub type Linkage = linkages.Linkage

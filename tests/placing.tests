@@ -1,0 +1,114 @@
+import mergetrees { BadDistance, BadLeastSize, Groups, StraysFormGroup, TooManyGroups }
+import sim
+import tasks
+import ./samples { Point, apart, euclidean, on_line }
+import ./scoring { Unmeasurable, two_pairs }
+
+fn placed(items: [F64], count: Int, least_size: Int = 2) -> Groups {
+  on_line(items).cut_into_placing_strays(count, least_size, items, apart)
+}
+
+fn values(cut: Groups, items: [F64]) -> List<List<F64>> {
+  cut.members().map(group => group.map(item => items[item]))
+}
+
+fn labels_in_two(pairs: [(F64, F64)]) -> List<Size> {
+  points = pairs.map(((x, y)) => Point { x, y })
+  tree = mergetrees.build(points, :complete, euclidean)
+  tree.cut_into_placing_strays(2, 2, points, euclidean).labels
+}
+
+test "a stray joins its nearest group and is scored there, however the leaves are ordered" {
+  items = [0.0, 2.0, 10.0, 13.0, 60.0, 64.0, 85.0]
+  var tree = on_line(items)
+  if each(false, true) { tree.order_leaves(items, apart) }
+  expect tree.cut_into_with_strays(3, 2).strays() == [6]
+  three = tree.cut_into_placing_strays(3, 2, items, apart)
+  expect three.count == 3 and values(three, items) == [[0.0, 2.0], [10.0, 13.0], [60.0, 64.0, 85.0]]
+  scores = three.score(items, apart)
+  expect scores.overall.to_fixed(6) == "0.740320" and scores.of_items[6].to_fixed(6) == "0.687075"
+  two = tree.cut_into_placing_strays(2, 2, items, apart)
+  expect values(two, items) == [[0.0, 2.0, 10.0, 13.0], [60.0, 64.0, 85.0]]
+  expect values(tree.cut_into_placing_strays(1, 2, items, apart), items) == [items]
+}
+
+test "a placed stray counts as its group's first item, at any scale" {
+  factor = each(1.0, 3e306, 5e-324)
+  cut = placed([50.0, 0.0, 2.0, 10.0, 14.0].map(item => item * factor), 2)
+  expect cut.labels == [0, 1, 1, 0, 0] and cut.members() == [[0, 3, 4], [1, 2]]
+}
+
+test "strays that were together are placed one by one" {
+  items = [0.0, 1.0, 3.0, 20.0, 22.0, 26.0, 100.0, 105.0]
+  expect values(placed(items, 2, 3), items) == [[0.0, 1.0, 3.0], [20.0, 22.0, 26.0, 100.0, 105.0]]
+
+  // By these distances, the last item is on the other side.
+  moved = items.map(item => if item == 105.0 { -105.0 } else { item })
+  cut = on_line(items).cut_into_placing_strays(2, 3, moved, apart)
+  expect cut.labels == [0, 0, 0, 1, 1, 1, 1, 0]
+}
+
+test "the nearest group is by the mean, and not by the nearest member" {
+  points = [(0.0, -4.0), (0.0, 4.0), (20.0, 2.0), (21.0, 2.0), (10.0, 60.0)]
+  expect labels_in_two(points) == [0, 0, 1, 1, 1]
+}
+
+test "where means tie, a stray joins the group that had the lowest number" {
+  points = [(0.0, 0.0), (0.0, 2.0), (10.0, 0.0), (10.0, 2.0), (5.0, 40.0)]
+  expect labels_in_two(points) == [0, 0, 1, 1, 0]
+}
+
+test "placing refuses what the cut with strays does" {
+  count = each(3, 6, Int.max_value())
+  expect placed(two_pairs, count) fails TooManyGroups { count, most: 2 }
+  expect placed(two_pairs, 0) fails :count_out_of_range(0)
+  expect placed(two_pairs, each(0, 2), 0) fails BadLeastSize { least_size: 0 }
+  expect placed(two_pairs, 1, 6) fails TooManyGroups { count: 1, most: 0 }
+}
+
+test "a least size of 1 leaves nothing to place, and nor does an empty tree" {
+  expect values(placed(two_pairs, 3, 1), two_pairs) == [[0.0, 2.0], [10.0, 14.0], [50.0]]
+  expect placed([7.0], 1, 1).labels == [0]
+  expect placed([], 0).count == 0
+}
+
+test "placing fails as building does" {
+  tree = on_line(two_pairs)
+  bad = each(-1.0, F64.infinity(), F64.nan())
+  expect tree.cut_into_placing_strays(2, 2, two_pairs, (a, b) => {
+    if a == 10.0 and b == 50.0 { bad } else { apart(a, b) }
+  }) fails BadDistance { first: 2, second: 4, .. }
+
+  expect tree.cut_into_placing_strays(2, 2, two_pairs, (a, b) => {
+    if a == 10.0 and b == 50.0 { fail Unmeasurable {} } else { apart(a, b) }
+  }) fails Unmeasurable {}
+}
+
+test "placing with the wrong number of items is a bug, even with no strays" {
+  items = List.filled(each(4, 6), 0.0)
+  count = each(1, 2)
+  tree = on_line(two_pairs)
+  sim.allow_panics(1)
+  expect tasks.isolated(
+    () => tree.cut_into_placing_strays(count, 2, items, apart)
+  ) fails tasks.StopReport { .. }
+}
+
+test "a stray stays inside its group of the coarser cut, even if another is nearer" {
+  items = [0.0, 2.0, 10.0, 13.0, 36.0, 60.0, 64.0]
+  expect on_line(items).cut_into_with_strays(3, 2).score(items, apart).nearest_groups[4] == 1
+  expect placed(items, 2).labels == [0, 0, 0, 0, 1, 1, 1]
+  expect placed(items, 3).labels == [0, 0, 1, 1, 2, 2, 2]
+}
+
+test "strays that are a whole group of a coarser cut can't be placed" {
+  items = [0.0, 1.0, 10.0, 11.0, 30.0, 31.0, 200.0, 300.0]
+  expect on_line(items).cut_into_with_strays(3, 2).strays() == [6, 7]
+  expect placed(items, 2).labels == [0, 0, 0, 0, 0, 0, 1, 1]
+  expect placed(items, 3) fails StraysFormGroup { count: 3, most: 2 }
+  expect placed(items, 4) fails TooManyGroups { count: 4, most: 3 }
+}
+
+expect "{StraysFormGroup { count: 3, most: 2 }}"
+  == "can't place the strays of 3 groups, since some are a group of their own in the cut into 2, "
+    + "which is the most that this least size can place"
