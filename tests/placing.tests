@@ -1,7 +1,12 @@
-import mergetrees { BadDistance, BadLeastSize, Groups, StraysFormGroup, TooManyGroups }
+import mergetrees {
+  BadDistance, BadLeastSize, Groups, GroupsWithStrays, Linkage, StraysFormGroup, TooManyGroups,
+}
 import sim
 import tasks
-import ./samples { Point, apart, euclidean, on_line }
+import ./samples {
+  Fractions, LeastSize, Point, apart, arbitrary_table, euclidean, fractional_table, from_table,
+  grid_points, on_line, positions,
+}
 import ./scoring { Unmeasurable, two_pairs }
 
 fn placed(items: [F64], count: Int, least_size: Int = 2) -> Groups {
@@ -107,6 +112,106 @@ test "strays that are a whole group of a coarser cut can't be placed" {
   expect placed(items, 2).labels == [0, 0, 0, 0, 0, 0, 1, 1]
   expect placed(items, 3) fails StraysFormGroup { count: 3, most: 2 }
   expect placed(items, 4) fails TooManyGroups { count: 4, most: 3 }
+}
+
+// It takes more items than `any_tree` has for a stray to meet several splits.
+type ItemCount = Int where 0 <= it <= 40
+
+// Whole numbers, so that sums are exact in any order. Many of them tie.
+fn whole_table(seed: Int, size: Size) -> List<List<F64>> {
+  if seed % 2 == 0 { return arbitrary_table(seed, size, 4) }
+  points = grid_points(seed, size, 30)
+  points.map(a => points.map(b => euclidean(a, b).round()))
+}
+
+test "every count places its strays as defined, and measures no pair twice" (
+  seed: Int,
+  size: ItemCount,
+  linkage: Linkage,
+  least_size: LeastSize,
+) {
+  table = whole_table(seed, size)
+  tree = from_table(whole_table(each(seed, seed ^ 1), size), linkage)
+  var coarser = List<Size>.filled(size, 0), most: Size = 0
+  for count in 1..=size {
+    cut = tree.cut_into_with_strays(count, least_size) catch TooManyGroups(_) { break }
+    if count > most + 1 or by_definition(cut, coarser, table) is none {
+      expect tree.cut_into_placing_strays(
+        count,
+        least_size,
+        positions(size),
+        (_, _) => -1.0,
+      ) fails StraysFormGroup { count, most }
+      continue
+    }
+
+    var asked = List<(Size, Size)>()
+    found = tree.cut_into_placing_strays(count, least_size, positions(size), (a, b) => {
+      asked.push((a, b))
+      table[a][b]
+    })
+
+    expect found.count == count and found.members() == by_definition(cut, coarser, table)
+    expect Set.of(asked).size == asked.size
+    expect asked.all(((a, b)) => a < b and (cut.labels[a] is none or cut.labels[b] is none))
+    coarser = found.labels
+    most = count
+  }
+}
+
+// Each stray takes the nearest group that lies inside its group in `coarser`. Returns none if some
+// stray has no such group.
+fn by_definition(cut: GroupsWithStrays, coarser: [Size], table: [List<F64>]) -> List<List<Size>>? {
+  before = cut.members()
+  var after = copy before
+  for stray in cut.strays() {
+    means = before.map(group => group.sum(member => table[stray][member]) / F64(group.size))
+    allowed = positions(cut.count).filter(group => coarser[before[group][0]] == coarser[stray])
+    nearest = try allowed.min_by(group => (means[group], group))
+    after[nearest].push(stray)
+  }
+
+  after.map(group => group.sorted()).sorted_by(group => group[0])
+}
+
+test "however the means round, placed cuts nest and flips change none" (
+  seed: Int,
+  size: ItemCount,
+  linkage: Linkage,
+  least_size: LeastSize,
+  kind: Fractions,
+) {
+  table = fractional_table(seed, size, kind)
+  tree = from_table(each(table, whole_table(seed | 1, size)), linkage)
+  var flipped = copy tree
+  for at in 0..tree.joins.size {
+    if (seed >> at) % 2 == 0 { flipped.flip(at) }
+  }
+
+  items = positions(size)
+  var coarser = List<Size>.filled(size, 0)
+  for count in 1..=size {
+    _ = tree.cut_into_with_strays(count, least_size) catch TooManyGroups(_) { break }
+    cut = tree.cut_into_placing_strays(
+      count,
+      least_size,
+      items,
+      (a, b) => table[a][b],
+    ) catch StraysFormGroup(refusal) {
+      expect flipped.cut_into_placing_strays(
+        count,
+        least_size,
+        items,
+        (a, b) => table[a][b],
+      ) fails StraysFormGroup { count, most: refusal.most }
+      break
+    }
+
+    expect cut.members().all(group => group.all(item => coarser[item] == coarser[group[0]]))
+    expect flipped.cut_into_placing_strays(count, least_size, items, (a, b) => table[a][b]).labels
+      == cut.labels
+    coarser = cut.labels
+  }
 }
 
 expect "{StraysFormGroup { count: 3, most: 2 }}"
