@@ -5,7 +5,7 @@
 
 pub module
 
-part cuts, strays, placing, scores, proofs/closest, proofs/lemmas, proofs/sizes
+part cuts, strays, placing, scores, proofs/closest, proofs/hosts, proofs/lemmas, proofs/sizes
 
 import ./src/chain { Merge, is_absorbed }
 import ./src/distances { Distances }

@@ -31,18 +31,48 @@ pub fn Tree.cut_into_placing_strays<T: Any, E>(
 ) -> Groups fails E | BadDistance | BadLeastSize | BadCut | TooManyGroups | StraysFormGroup {
   require items.size == @size
 
+  claim if succeeds {
+    @cut_into_with_strays(count, least_size) returns before and result.are_grown_from(before)
+  }
+
+  claim if distances.are_usable(items, distance)
+      and @cut_into_with_strays(count, least_size) returns _ {
+    succeeds or fails StraysFormGroup
+  }
+
+  claim if succeeds {
+    @cut_into_with_strays(count, least_size) returns before and any hosts: List<Size> {
+      @are_hosts(hosts, before, items, distance) and result.follow(hosts, before)
+    }
+  }
+
   cut = @cut_into_with_strays(count, least_size)
   if @most_placeable(least_size) is some(most) and count > most {
     fail StraysFormGroup { count, most }
   }
 
+  hosts = @hosts(cut, items, distance)
+  cut.grown_by(hosts)
+}
+
+// Puts each item in its host's group.
+fn GroupsWithStrays.grown_by(self, hosts: [Size]) -> Groups {
+  proved require hosts.size == @labels.size
+  proved require every item, label in @labels { label is none or hosts[item] == item }
+
+  claim result.are_grown_from(self) and result.follow(hosts, self)
+
   var keys = List<Size>()
-  for item, label in cut.labels {
-    member = if label is none { @host_of(item, least_size, items, distance) } else { item }
-    keys.push(cut.labels[member] else panic("a host is only a stray if strays form a group"))
+  for item, host in hosts {
+    invariant keys.size == item
+    invariant every done, key in keys { hosts[done] < hosts.size and @labels[hosts[done]] == key }
+
+    keys.push(@labels[host] else panic("a host is only a stray if strays form a group"))
   }
 
-  number_groups(keys)
+  groups = number_groups(keys)
+  proof placing_keeps_groups(self, keys, groups)
+  groups
 }
 
 // Returns the number of groups just after the last join that makes one out of nothing but strays,
@@ -55,6 +85,30 @@ fn Tree.most_placeable(self, least_size: Int) -> Size? {
   @group_counts(least_size)[at + 1]
 }
 
+// Returns each item's host. One that isn't a stray is its own.
+fn Tree.hosts<T: Any, E>(
+  self,
+  cut: GroupsWithStrays,
+  items: [T],
+  distance: fn(T, T) -> F64 fails E,
+) -> List<Size> fails E | BadDistance {
+  proved require items.size == @size and cut.labels.size == @size
+  proved require cut.least_size > 1 or every label in cut.labels { label is not none }
+
+  claim if distances.are_usable(items, distance) { succeeds }
+  claim if succeeds { @are_hosts(result, cut, items, distance) }
+
+  var hosts = List<Size>()
+  for item, label in cut.labels {
+    invariant hosts.size == item
+    invariant every done, host in hosts { @is_host(host, done, cut, items, distance) }
+
+    hosts.push(if label is none { @host_of(item, cut.least_size, items, distance) } else { item })
+  }
+
+  hosts
+}
+
 // Returns the item whose group this stray joins. It's the same for every count, and is with the
 // stray in every cut that doesn't set the stray aside, which is why the cuts nest.
 fn Tree.host_of<T: Any, E>(
@@ -64,16 +118,27 @@ fn Tree.host_of<T: Any, E>(
   items: [T],
   distance: fn(T, T) -> F64 fails E,
 ) -> Size fails E | BadDistance {
+  proved require stray < @size and least_size > 1
+
+  claim if distances.are_usable(items, distance) { succeeds }
+  claim if succeeds {
+    result < @size and @is_with_unless_stray(stray, result, least_size)
+  }
+
   branch = @adopter_of(stray, least_size)
 
   // For each node's slot, what it offers the stray, if it's in that branch.
   var offers = List<Offer?>.filled(@size + @joins.size, none)
   for item in @leaves_under(branch) {
+    invariant @are_hosts_under(offers, branch)
+
     total = Amount.of(distances.measure_pair(items, stray, item, distance))
     offers[item] = Offer { host: item, total, size: 1, first_item: item }
   }
 
   for at, join in @joins {
+    invariant @are_hosts_under(offers, branch)
+
     left = offers[slot_of(@size, join.left)] else continue
     right = offers[slot_of(@size, join.right)] else continue
     offers[@size + at] = left.joined(right, least_size)
@@ -84,10 +149,23 @@ fn Tree.host_of<T: Any, E>(
 
 // Returns the branch that this stray's own is joined to when it first reaches the least size.
 fn Tree.adopter_of(self, stray: Size, least_size: Int) -> Node {
+  proved require stray < @size and least_size > 1
+
+  claim not @is_under(stray, result)
+  claim every item in 0..@size {
+    if @is_under(item, result) { @is_with_unless_stray(stray, item, least_size) }
+  }
+
   var own: Node = :leaf(stray)
   for at, join in @joins {
+    invariant own == @top(:leaf(stray), at)
+    invariant every made in 0..at + 1 { stated_size(@joins, @top(:leaf(stray), made)) < least_size }
+
     if join.left != own and join.right != own { continue }
     if join.size >= least_size {
+      proof adoption_lasts(self, stray, at, least_size)
+      proof top_lasts(self, stray, join.left, at)
+      proof top_lasts(self, stray, join.right, at)
       return if join.left == own { join.right } else { join.left }
     }
 
@@ -119,4 +197,64 @@ fn Offer.joined(self, other: Offer, least_size: Int) -> Offer {
 fn Offer.is_nearer(self, other: Offer) -> Bool {
   (this, that) = (@total.divided_by(@size), other.total.divided_by(other.size))
   if @first_item < other.first_item { not that.is_below(this) } else { this.is_below(that) }
+}
+
+// Whether these are that cut's groups, each with any number of its strays.
+pub spec fn Groups.are_grown_from(self, cut: GroupsWithStrays) -> Bool {
+  @count == cut.count
+    and @labels.size == cut.labels.size
+    and (every group in 0..@count { @labels.count(label => label == group) >= cut.least_size })
+    and every a in 0..@labels.size {
+      every b in 0..@labels.size {
+        cut.labels[a] is none
+          or cut.labels[b] is none
+          or (@labels[a] == @labels[b]) == (cut.labels[a] == cut.labels[b])
+      }
+    }
+}
+
+// Whether each item is in the same group as its host, and no host is one of that cut's strays.
+internal spec fn Groups.follow(self, hosts: [Size], cut: GroupsWithStrays) -> Bool {
+  hosts.size == @labels.size and hosts.size == cut.labels.size and every item, host in hosts {
+    host < hosts.size and cut.labels[host] is not none and @labels[item] == @labels[host]
+  }
+}
+
+internal spec fn Tree.are_hosts<T: Any, E>(
+  self,
+  hosts: [Size],
+  cut: GroupsWithStrays,
+  items: [T],
+  distance: fn(T, T) -> F64 fails E,
+) -> Bool {
+  hosts.size == @size and every item, host in hosts { @is_host(host, item, cut, items, distance) }
+}
+
+spec fn Tree.is_host<T: Any, E>(
+  self,
+  host: Size,
+  item: Int,
+  cut: GroupsWithStrays,
+  items: [T],
+  distance: fn(T, T) -> F64 fails E,
+) -> Bool {
+  if not (0 <= item < @size and cut.labels.size == @size and items.size == @size) { return false }
+  if cut.labels[item] is not none { return host == item }
+  cut.least_size > 1
+    and @is_with_unless_stray(item, host, cut.least_size)
+    and @host_of(item, cut.least_size, items, distance) returns found
+    and host == found
+}
+
+// Whether every cut that has this item in a group has the other one there too.
+internal spec fn Tree.is_with_unless_stray(self, item: Size, other: Size, least_size: Int) -> Bool {
+  every made in 0..@joins.size + 1 {
+    @group_size(item, made) < least_size or @top(:leaf(item), made) == @top(:leaf(other), made)
+  }
+}
+
+spec fn Tree.are_hosts_under(self, offers: [Offer?], branch: Node) -> Bool {
+  every each in offers {
+    if each is some(offer) { offer.host < @size and @is_under(offer.host, branch) }
+  }
 }

@@ -42,7 +42,24 @@ pub fn suggest_by_any(
   )
 }
 
-// A finer cut only splits the groups of a coarser one. Each way to cut claims `is_cut` of its
+pub fn place_by_any(
+  tree: Tree,
+  count: Int,
+  least_size: Int,
+  items: [Int],
+  table: Map<(Int, Int), F64>,
+) -> Groups {
+  require items.size == tree.size
+
+  tree.cut_into_placing_strays(
+    count,
+    least_size,
+    items,
+    (a, b) => table.get((a, b)) else fail Unmeasured {},
+  )
+}
+
+// A finer cut only splits the groups of a coarser one. Each plain way to cut claims `is_cut` of its
 // result, so this covers any two of them.
 pub proof fn finer_cut_only_splits(tree: Tree, fine: Groups, coarse: Groups) {
   require tree.is_cut(fine), tree.is_cut(coarse), fine.count >= coarse.count
@@ -127,6 +144,27 @@ pub proof fn more_groups_lie_inside(tree: Tree, many: Int, few: Int, least_size:
     made,
     last_cut(tree, few, least_size),
   )
+}
+
+// With one least size and the same distances, cuts still nest once their strays are placed.
+pub proof fn placed_cuts_nest(
+  tree: Tree,
+  many: Int,
+  few: Int,
+  least_size: Int,
+  items: [Int],
+  distance: fn(Int, Int) -> F64,
+) {
+  require items.size == tree.size, 1 <= few <= many
+  require tree.cut_into_placing_strays(many, least_size, items, distance) returns _
+  require tree.cut_into_placing_strays(few, least_size, items, distance) returns _
+
+  spec fine = tree.cut_into_placing_strays(many, least_size, items, distance)
+  spec coarse = tree.cut_into_placing_strays(few, least_size, items, distance)
+
+  claim only_splits(fine, coarse)
+
+  more_groups_lie_inside(tree, many, few, least_size)
 }
 
 // A least size of 1 sets nothing aside, and gives the groups of a plain cut.
