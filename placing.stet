@@ -159,6 +159,8 @@ fn Tree.adopter_of(self, stray: Size, least_size: Int) -> Node {
   var own: Node = :leaf(stray)
   for at, join in @joins {
     invariant own == @top(:leaf(stray), at)
+
+    // It's been a stray in every cut so far.
     invariant every made in 0..at + 1 { stated_size(@joins, @top(:leaf(stray), made)) < least_size }
 
     if join.left != own and join.right != own { continue }

@@ -43,15 +43,6 @@ proof fn placing_keeps_groups(cut: GroupsWithStrays, keys: [Size], groups: Group
 
   claim groups.are_grown_from(cut)
 
-  prove every group in 0..cut.count {
-    0 <= member_of(cut.labels, group) < keys.size and keys[member_of(cut.labels, group)] == group
-  }
-
-  prove every group in 0..groups.count {
-    0 <= first_with(groups.labels, group) < keys.size
-      and groups.labels[first_with(groups.labels, group)] == group
-  }
-
   // Each old group has a new number of its own, and each new group an old one.
   pigeonhole_in_range(
     range_list(0, cut.count),
