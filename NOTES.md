@@ -9,6 +9,10 @@
   - Of 0, 1, 10, 11, 30, 31, 200 and 300, count 2 has {200, 300}. At count 3 both are strays, and
     any group that took one would straddle two of count 2's. We refuse count 3.
 
+  Neither is rare. We cut 20 sets of 1,000 points, with 30 wild ones each, into 8 groups by each
+  linkage. With a least size of 20 or 50, none was refused, and 10% to 22% of the strays missed their
+  nearest group. With a least size of 5, 42 of the 60 cuts were refused, and with 2, five were.
+
   If they needn't nest, each stray can take the nearest of all groups, and that refusal can go.
 - **Do they have to nest with the other kinds of cut?** We say no, beyond what rule 10 says, since
   the ticket's own cases don't. Its case 2 gives {50, 10, 14} and {0, 2}, where the plain cut into 2

@@ -2,8 +2,8 @@
 
 A Stet package for seeing how items group at every scale. Give it any items and a distance
 function, and it joins the closest groups until there's one tree. You can cut that tree into flat
-groups, set wild items aside, ask how many groups there seem to be, and flip its branches so that
-neighboring leaves are as alike as possible.
+groups, set wild items aside or find them a group, ask how many groups there seem to be, and flip
+its branches so that neighboring leaves are as alike as possible.
 
 Add it to your program with `stet add PATH/TO/THIS/FOLDER analysis/mergetrees`.
 
@@ -109,6 +109,34 @@ so setting items aside earns nothing.
 Scoring and suggesting take the items that you built the tree from. They call `distance` once for
 each pair, with the earlier item first, and fail if it does. Flips change none of their answers.
 
+## Giving every stray a group
+If nobody can be left out, `cut_into_placing_strays(count, least_size, items, distance)` starts from
+the groups of `cut_into_with_strays`, and adds each stray to one. It returns `Groups`, numbered by
+their first items, placed ones included.
+
+```stet
+prices = [50.0, 0.0, 2.0, 10.0, 14.0]
+tree = mergetrees.build(prices, :complete, apart)
+
+cut = tree.cut_into_placing_strays(2, least_size: 2, items: prices, distance: apart)
+Console.print("{cut.members()}")  // [[0, 3, 4], [1, 2]]
+```
+
+A stray joins its nearest group, by its mean distance to the members that weren't strays. Where the
+computed means tie, it takes the group that had the lowest number. But with one least size, more
+groups only ever split the groups of fewer, and that makes two exceptions.
+- **A stray only chooses among the groups inside the one that it has with a count of one less.** Of
+  0, 2, 10, 13, 36, 60 and 64, with a least size of 2, count 2 has {36, 60, 64}. So count 3 keeps 36
+  there, though {10, 13} is nearer, and is what `nearest_groups` names.
+- **A count is refused if some of its strays are a whole group with a lower count.** Of 0, 1, 10,
+  11, 30, 31, 200 and 300, count 2 has {200, 300}, so count 3 fails with `StraysFormGroup`. Ask for
+  fewer groups, or raise the least size until the wild items can't reach it by themselves.
+
+These cuts needn't nest with the plain ones, which may give a stray a group of its own.
+
+`distance` is called at most once for each pair that has a stray, and for no others, with the
+earlier item first. The cut fails if it does. Flips don't change the answer.
+
 ## Failures
 | Failure | When |
 |-|-|
@@ -116,6 +144,7 @@ each pair, with the earlier item first, and fail if it does. Flips change none o
 | `Overflow` | A Ward distance, or the excess of every order, is too large for an F64. |
 | `BadCut` | The height is NaN, or the count isn't from 1 to the number of items. An empty tree takes a count of 0. |
 | `TooManyGroups` | With a least size, the count is more than any cut has, or than there are items. It gives the `most` that this size allows. |
+| `StraysFormGroup` | The strays can't be placed, since some are a whole group with a lower count. It gives the `most` groups whose strays can be, with this size. |
 | `BadLeastSize` | The least size is below 1. |
 | `TooFewGroups` | The cut to be scored has fewer than two groups. |
 
@@ -139,11 +168,15 @@ At worst, suggesting k counts takes O(n²k) time and O(nk) memory. That only mat
 thousands and the tree is a long chain of small groups. With 5,000 pairs that join one by one, every
 count took 90 s and 890 MB, which is more than building.
 
+Placing takes O(n) time for each stray, and O(n) memory. Cutting 10,000 points into 20 groups took
+0.06 s with 100 strays, and under 2 s with 9,960, in a few MB.
+
 ## What's proved
 These hold for every call that returns, whatever the distances are, and with floats' real rounding.
 - Every item is exactly one leaf, and `leaves()` lists each left branch before its right one.
 - No join is lower than the joins beneath it.
-- A finer cut only splits the groups of a coarser one, however each was made.
+- A finer cut only splits the groups of a coarser one, whether each is by height, count or gap. Cuts
+  with a least size are covered below.
 - Flipping branches or ordering the leaves never changes a height, or which items are together in a
   branch or a cut. If ordering fails, the tree is as it was.
 - A cut by count has that many groups, a cut by height makes just the joins at or below it, and no
@@ -182,6 +215,13 @@ Of strays, scores and suggestions, these are proved.
 - Every score is a number from −1 to 1. That it's the right number is only tested.
 - Suggestions are of just the counts that the tree can give, each once, in the order given above.
 
+Of placing strays, these are proved.
+- Every item is in exactly one of as many groups as were asked for, and none is below the least size.
+- Items that weren't strays are together just if they were together before.
+- With one least size and the same distances, a greater count only splits the groups of a lower one.
+- It refuses whatever `cut_into_with_strays` does. Otherwise, if no distance is bad and your function
+  doesn't fail, it can only fail with `StraysFormGroup`. When it does that is only tested.
+
 The functions that take a distance function are generic, so their own lines are proved for the item
 types and distance functions that this project passes. One of those looks its answers up in any
 table, and may fail. None has side effects. The code beneath them, which only sees numbers, is
@@ -199,6 +239,10 @@ proved for any.
 - That scores and nearest groups follow their definitions, that a suggestion has its cut's score,
   and that flips change neither. The tests work them out plainly for up to 60 items, try distances
   from the smallest F64 to the largest, and compare suggesting with scoring for 10,000.
+- That a placed stray joins the nearest group that it may, that a count is refused just where its
+  strays can't be placed, and that flips change neither. The tests work these out plainly for up to
+  40 items.
+- That placing refuses a bad distance, and gives the same failures as `cut_into_with_strays`.
 - That scoring and suggesting refuse just the distances that `build` does.
 - That a failure names the right pair, or is the one that your function gave.
 - The rules in NOTES.md about which branch is on the left, that `members()` lists items in
