@@ -173,21 +173,23 @@ Placing takes O(n) time for each stray, and O(n) memory. Cutting 10,000 points i
 
 ## What's proved
 These hold for every call that returns, whatever the distances are, and with floats' real rounding.
+They take it that your distance function gives the same answer whenever it's asked about a pair.
+
+Of trees and their plain cuts, which have no least size:
 - Every item is exactly one leaf, and `leaves()` lists each left branch before its right one.
 - No join is lower than the joins beneath it.
-- A finer cut only splits the groups of a coarser one, whether each is by height, count or gap. Cuts
-  with a least size are covered below.
+- A finer cut only splits the groups of a coarser one, whether each is by height, count or gap.
 - Flipping branches or ordering the leaves never changes a height, or which items are together in a
-  branch or a cut. If ordering fails, the tree is as it was.
+  branch or a plain cut. If ordering fails, the tree is as it was.
 - A cut by count has that many groups, a cut by height makes just the joins at or below it, and no
-  gap is wider than the one that's cut. That's by the heights in `joins` and their differences as
-  F64s, so rounding can decide a tie. A cut is refused only for the reasons above.
+  gap is wider than the one that's cut. Heights and gaps are F64s, so rounding can decide a tie.
+- A cut is refused just if its height is NaN or its count is out of range.
 - No group is empty, and groups are numbered in the order of their first items.
 - `build` refuses any distance that's negative, infinite or NaN. If there's none, and your function
   doesn't fail, it can only fail with `Overflow`, and not at all by complete linkage.
-- Each join is of the two closest groups, and its height is their distance. A distance between
-  groups here means the one that Lance and Williams's formula gives, join by join, from your own
-  distances and the groups' true sizes. The proofs tie that to each linkage this far:
+- Each join is of the two closest groups, and its height is their distance, as this package works it
+  out from your distances (by Lance and Williams's formula). The table says how far that's proved to
+  match each linkage's definition.
 
 | Linkage | What's proved of a join's height, for up to a billion items |
 |-|-|
@@ -195,37 +197,43 @@ These hold for every call that returns, whatever the distances are, and with flo
 | `:average` | It's the mean distance between its branches' items. With n items in the join, it's off by at most n × 1e-13 times the largest of those distances, if that's from 1e-11 to 1e11. |
 | `:ward` | Each single use of the formula gives the textbook's answer. Its square is off by at most 1e-13 times that of the largest distance that went in, if that's from 1e-12 to 1e12. |
 
-Of `order_leaves`, these are proved too.
-- It finds an order whose excess no flips beat, by your distances. The excess is added up in F64,
-  branch by branch. Two things are checked on every call instead: that each cost that the search
-  uses belongs to a real order, and that none is negative. It would panic otherwise.
-- It takes that order if a comparison with the present one says that it's shorter, and otherwise
-  changes nothing. That the comparison is exact is only tested.
+Of `order_leaves`:
+- It finds an order whose excess, added up in F64, no flips can beat. Part of this is checked on
+  every call instead: the search would panic on a cost that's negative or belongs to no real order.
+- It either takes that order or changes nothing. That it takes it just when it's shorter than the
+  present one is only tested.
 - It refuses the distances that `build` does. If there's none, and your function doesn't fail, it
   fails just when every order's excess overflows.
 
-Of strays, scores and suggestions, these are proved.
+Of cuts that set strays aside:
 - Every item is in exactly one group or is a stray, and no group is below the least size. An item is
   a stray just if its group is too small. Groups are numbered by their first items, without holes.
 - A cut by height makes just the joins at or below it. A cut by count has that many groups, and no
-  cut with more joins does. Each is refused only for the reasons above, and `most` is right.
+  cut with more joins does.
+- A cut is refused just for the reasons under Failures, and the `most` in `TooManyGroups` is right.
 - With one least size, each group of a finer cut lies inside one group of a coarser cut. A cut is
   finer if it makes fewer joins, as it does for a lower height or a greater count.
-- A least size of 1 gives the plain cut's groups, and flips change no cut's groups or strays.
-- Every score is a number from −1 to 1. That it's the right number is only tested.
-- Suggestions are of just the counts that the tree can give, each once, in the order given above.
+- A least size of 1 gives the plain cut's groups.
+- Flips change neither the groups nor the strays.
 
-Of placing strays, these are proved.
+Of scores and suggestions:
+- Every score is a number from −1 to 1. That it's the right number is only tested.
+- Each count from 2 to `greatest_count` is suggested once if the tree can give it, and no other is.
+- Suggestions are in order of their `score`, and then of fewer groups. A score is rounded, so of two
+  equally good cuts, either may come first.
+
+Of cuts that place their strays:
 - Every item is in exactly one of as many groups as were asked for, and none is below the least size.
 - Items that weren't strays are together just if they were together before.
 - With one least size and the same distances, a greater count only splits the groups of a lower one.
 - It refuses whatever `cut_into_with_strays` does. Otherwise, if no distance is bad and your function
-  doesn't fail, it can only fail with `StraysFormGroup`. When it does that is only tested.
+  doesn't fail, it can only fail with `StraysFormGroup`.
+- The rest is only tested: which group a stray joins, that flips don't change it, and that
+  `StraysFormGroup` is only given where it has to be, with the right `most`.
 
-The functions that take a distance function are generic, so their own lines are proved for the item
-types and distance functions that this project passes. One of those looks its answers up in any
-table, and may fail. None has side effects. The code beneath them, which only sees numbers, is
-proved for any.
+Calls that take a distance function are proved for the item types and functions that this project
+passes them, and not for yours. But one of those functions can give any number for any pair, or
+fail, so it covers whatever yours could answer. A function with side effects isn't covered.
 
 ## What's only tested
 - That Ward's formula adds up to its definition by centers, and that average and Ward heights are
@@ -236,15 +244,17 @@ proved for any.
   every order of trees with up to 9 leaves, and use a slower search on trees with up to 90.
 - That the comparison of two orders is exact, so that leaves only move if their true sum gets
   smaller, and that ordering again changes nothing.
-- That scores and nearest groups follow their definitions, that a suggestion has its cut's score,
-  and that flips change neither. The tests work them out plainly for up to 60 items, try distances
-  from the smallest F64 to the largest, and compare suggesting with scoring for 10,000.
+- That scores and nearest groups follow their definitions, that a suggestion has the score of its
+  `cut()` but for rounding, and that flips change neither. The tests work them out plainly for up to
+  60 items, try distances from the smallest F64 to the largest, and compare suggesting with scoring
+  for 10,000.
 - That a placed stray joins the nearest group that it may, that a count is refused just where its
   strays can't be placed, and that flips change neither. The tests work these out plainly for up to
   40 items.
 - That placing refuses a bad distance, and gives the same failures as `cut_into_with_strays`.
 - That scoring and suggesting refuse just the distances that `build` does.
-- That a failure names the right pair, or is the one that your function gave.
+- That a refused cut gives the right kind of failure, and that a failure names the right pair, or is
+  the one that your function gave.
 - The rules in NOTES.md about which branch is on the left, that `members()` lists items in
   ascending order, and that `distance` is called just once for each pair.
 - That valid calls don't panic. Indexes and sums that aren't proved are checked as the code runs.
