@@ -51,3 +51,50 @@ its nearest group. Both can't always hold. Small examples are by complete linkag
 4. **Two limits that are already described were seen as described.** Stand-in distances of 1e20 make
    ordering use the 89 where the 60 would do (README.md). By average linkage, a cut at 12 misses a
    join at 12.000000000000002 (NOTES.md). Neither gives a warning.
+
+## 2027-01-06, a second look at the same code
+**No bug found.** This review looked where the one above didn't, and that one's questions are still
+open. One result may surprise a user: a single repeated row can ruin the cut at the largest gap.
+
+### What was tried
+- The package as a user gets it, by `stet add` in a new project. README.md's three examples print
+  what they say, and that project's `stet release` and `stet prove deps` pass.
+- Items that are borrowed text, lists, records with sets, unique values and other trees. Distance
+  functions that keep a cache, wait, build a tree of their own, or fail at each call in turn.
+  Suggestions that outlive their tree, and four tasks that use one tree.
+- 600 trees of 25 to 130 items against a separate model: every height, the largest gap, the shortest
+  order after random flips, and scoring, suggesting and placing at every count. The distances
+  included edit, Jaccard, Hamming and cosine, stand-ins of 1e9, and every item twice. Most trees were
+  built by one distance and then used with another. Only rounding differed, and a JavaScript build
+  printed the same bytes as the native one.
+- Times in twelve shapes, such as ratings, mostly zeros and a star. Suggesting every count for 4,000
+  items took under 5 s, and ordering 3,000 took under 2 s.
+- README.md's largest sizes, run side by side. Building 40,000 took 50 s and 6.3 GB, ordering 10,000
+  took 55 s and 1.4 GB, and suggesting every count for 10,000 took 12 s.
+
+### For the owner to decide
+1. **One repeated row can make the largest gap give every distinct item a group of its own, with no
+   warning.** By complete or average linkage, the points (0, 0), (0, 10), (15, 0) and (15, 10) give
+   two pairs. With (0, 0) listed twice they give four groups, and only the copies are together.
+
+   It's usual when items have many features. We drew 20 sets of 200 points in four clouds, with 50
+   coordinates each. Centers were standard normal, and so was each point's offset from its center.
+
+   | Linkage | Complete | Average | Ward |
+   |-|-|-|-|
+   | Sets that gave just the four clouds | 19 | 18 | 19 |
+   | With one row repeated, sets that gave 4 groups | 0 | 0 | 20 |
+   | With one row repeated, sets that gave 200 groups | 20 | 20 | 0 |
+
+   `suggest_cuts` still ranked 4 first in 19 of the 20, by each linkage. This isn't counted as a bug,
+   since the step up from the copies' join at 0 really is the widest between successive joins. But
+   NOTES.md leaves out the step up from zero, so that the largest gap "never puts every item in a
+   group of its own", and a repeated row brings that step back. Should it count as a gap?
+2. **With tied distances, the order of the rows can change the groups and the best count.** NOTES.md
+   says that another order may give another tree, and README.md doesn't mention it. We took 60 sets
+   of 200 rows of five random ratings from 0 to 4, which have no real groups, and shuffled each five
+   times. The cut into 4 changed in all 60, and the best suggested count in 45 (up to 10 groups, with
+   a least size of 5). With random fractions in place of ratings, neither ever changed.
+3. **The usual cosine distance can be refused on a repeated row.** For (1, 1, 1) and itself, 1 minus
+   the cosine rounds to −2.2e-16, so `build` fails with `BadDistance`. That's as README.md says, and
+   the message names the pair, but callers have to know to round such a distance up to 0.
