@@ -1,0 +1,60 @@
+// What repeated rows do to the largest gap.
+
+import mergetrees { Gap, Linkage, Tree }
+import ./samples { Point, euclidean, on_line }
+
+const two_pairs: List<Point> = [
+  Point { x: 0.0, y: 0.0 },
+  Point { x: 0.0, y: 10.0 },
+  Point { x: 15.0, y: 0.0 },
+  Point { x: 15.0, y: 10.0 },
+]
+
+fn gap_of(tree: Tree) -> Gap { tree.largest_gap() else panic("the tree has no gap") }
+
+test "a repeated point leaves two pairs as two groups" {
+  (linkage, below, above) = each(
+    (Linkage.complete, "10.000000", "18.027756"),
+    (Linkage.average, "10.000000", "16.513878"),
+    (Linkage.ward, "11.547005", "23.380904"),
+  )
+
+  tree = mergetrees.build(two_pairs + [two_pairs[0]], linkage, euclidean)
+  expect tree.cut_at_largest_gap().labels == [0, 0, 1, 1, 0]
+  gap = gap_of(tree)
+  expect gap.below.to_fixed(6) == below and gap.above.to_fixed(6) == above and gap.group_count == 2
+}
+
+test "so does repeating every point, however the leaves are ordered" {
+  points = two_pairs + two_pairs
+  var tree = mergetrees.build(points, each(Linkage.all), euclidean)
+  if each(false, true) { tree.order_leaves(points, euclidean) }
+  expect tree.cut_at_largest_gap().labels == [0, 0, 1, 1, 0, 0, 1, 1]
+}
+
+test "a narrower gap beats the step up from 0, and a cut at 0 has just the copies together" {
+  tree = on_line([0.0, 0.0, 10.0, 10.0, 21.0, 21.0], :average)
+  expect tree.largest_gap() == Gap { below: 10.0, above: 16.0, group_count: 2 }
+  expect tree.cut_at_largest_gap().labels == [0, 0, 0, 0, 1, 1]
+  expect tree.cut_at_height(0.0).labels == [0, 0, 1, 1, 2, 2]
+}
+
+test "the step up from a join at 0 is the largest gap if there's no other" {
+  tree = on_line([3.0, 3.0, 3.0, 8.0, 8.0, 8.0])
+  expect tree.largest_gap() == Gap { below: 0.0, above: 5.0, group_count: 2 }
+  expect tree.cut_at_largest_gap().labels == [0, 0, 0, 1, 1, 1]
+}
+
+test "copies of one item have no gap, and nor do two items" {
+  tree = if each(false, true) { on_line([5.0, 5.0, 5.0]) } else { on_line([3.0, 8.0]) }
+  expect tree.largest_gap() is none and tree.cut_at_largest_gap().count == 1
+}
+
+test "a point that only nearly repeats is a tight group, but suggestions find the two pairs" {
+  points = two_pairs + [Point { x: 0.0, y: 1.0 }]
+  tree = mergetrees.build(points, :complete, euclidean)
+  expect tree.largest_gap() == Gap { below: 1.0, above: 10.0, group_count: 4 }
+  expect tree.cut_at_largest_gap().labels == [0, 1, 2, 3, 0]
+  best = tree.suggest_cuts(points, 1, 4, euclidean)[0]
+  expect best.count == 2 and best.cut().labels == [0, 0, 1, 1, 0]
+}
