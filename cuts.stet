@@ -214,10 +214,16 @@ pub spec fn Tree.gap_below(self, at: Int) -> F64 {
   if 1 <= at < @joins.size { @joins[at].height - @joins[at - 1].height } else { 0.0 }
 }
 
-// No gap is wider than the one below this join, and no higher one is as wide.
+// There's a gap below this join. If it starts at 0, it's the only one. Otherwise, no gap that
+// starts above 0 is wider, and no higher one is as wide.
 pub spec fn Tree.is_largest_gap(self, at: Int) -> Bool {
   1 <= at < @joins.size
     and @gap_below(at) > 0.0
-    and (every i in 1..at { @gap_below(i) <= @gap_below(at) })
-    and every i in at + 1..@joins.size { @gap_below(i) < @gap_below(at) }
+    and if @joins[at - 1].height == 0.0 {
+      every i in 1..@joins.size { i == at or @gap_below(i) <= 0.0 }
+    } else {
+      (every i in 1..at {
+        @joins[i - 1].height == 0.0 or @gap_below(i) <= @gap_below(at)
+      }) and every i in at + 1..@joins.size { @gap_below(i) < @gap_below(at) }
+    }
 }

@@ -83,6 +83,25 @@ pub proof fn lower_cut_only_splits(tree: Tree, low: F64, high: F64) {
   finer_cut_only_splits(tree, tree.cut_at_height(low), tree.cut_at_height(high))
 }
 
+// The cut at the largest gap is the cut at that gap's lower height, or one group if there's no gap.
+pub proof fn gap_cut_is_at_its_lower_height(tree: Tree) {
+  spec cut = tree.cut_at_largest_gap()
+
+  claim match tree.largest_gap() {
+    none => cut.count == min(tree.size, 1)
+    some(gap) =>
+      cut.count == gap.group_count and are_same_groups(cut, tree.cut_at_height(gap.below))
+  }
+}
+
+// Repeated rows never leave each distinct item in a group of its own, so long as the distinct items
+// join at two or more heights.
+pub proof fn gap_cut_joins_more_than_copies(tree: Tree, low: Size, high: Size) {
+  require low < high < tree.joins.size, 0.0 < tree.joins[low].height < tree.joins[high].height
+
+  claim tree.cut_at_largest_gap().count < tree.cut_at_height(0.0).count
+}
+
 // With one least size, each group of a finer cut lies inside one group of a coarser cut. Both ways
 // to cut with strays claim `is_cut_after` of their result, so this covers any two such cuts.
 pub proof fn finer_groups_lie_inside(

@@ -82,15 +82,23 @@ test "with no gap, all the items are one group" {
   expect tree.largest_gap() is none and tree.cut_at_largest_gap().count == min(size, 1)
 }
 
-test "no gap is wider than the one that's cut" (seed: Int, size: Count, linkage: Linkage) {
+test "the widest gap that starts above 0 is cut, or else the only gap" (
+  seed: Int,
+  size: Count,
+  linkage: Linkage,
+) {
   tree = any_tree(seed, size, linkage)
   var heights = tree.joins.map(join => join.height).sorted()
   heights.dedup()
   expect (tree.largest_gap() is none) == (heights.size < 2)
   gap = tree.largest_gap() else return
   expect heights.find(gap.above) == heights.find(gap.below).map(at => at + 1)
+  expect gap.below > 0.0 or heights.size == 2
+  heights.retain(height => height > 0.0)
   for at in 1..heights.size {
-    expect heights[at] - heights[at - 1] <= gap.above - gap.below
+    width = heights[at] - heights[at - 1]
+    expect width <= gap.above - gap.below
+    expect heights[at] <= gap.above or width < gap.above - gap.below
   }
 
   expect tree.cut_at_largest_gap().labels == tree.cut_at_height(gap.below).labels

@@ -1,7 +1,8 @@
 // What repeated rows do to the largest gap.
 
 import mergetrees { Gap, Linkage, Tree }
-import ./samples { Point, euclidean, on_line }
+import random
+import ./samples { Fractions, Point, euclidean, fractional_table, from_table, on_line, positions }
 
 const two_pairs: List<Point> = [
   Point { x: 0.0, y: 0.0 },
@@ -57,4 +58,32 @@ test "a point that only nearly repeats is a tight group, but suggestions find th
   expect tree.cut_at_largest_gap().labels == [0, 1, 2, 3, 0]
   best = tree.suggest_cuts(points, 1, 4, euclidean)[0]
   expect best.count == 2 and best.cut().labels == [0, 0, 1, 1, 0]
+}
+
+// It takes three distinct items to have a gap that starts above 0.
+type DistinctCount = Int where 3 <= it <= 16
+
+test "wherever rows repeat, the largest gap joins more than the copies" (
+  seed: Int,
+  size: DistinctCount,
+  linkage: Linkage,
+  repeats: List<u8>,
+) {
+  // No two of these distances tie, so the order of the rows doesn't matter.
+  table = fractional_table(seed, size, each(Fractions.small, :nearly_equal, :mixed))
+  var rows = positions(size) + repeats.map(pick => Size(Int(pick) % size))
+  var rng = random.new(seed)
+  rng.shuffle(edit rows)
+  tree = mergetrees.build(rows, linkage, (a, b) => table[a][b])
+  expect tree.cut_at_height(0.0).count == size and tree.cut_at_largest_gap().count < size
+
+  // Copies weigh on the other linkages' heights, but not on this one's.
+  if linkage == :complete {
+    original = from_table(table, linkage)
+    expect tree.largest_gap() == original.largest_gap()
+    labels = original.cut_at_largest_gap().labels
+    expect tree.cut_at_largest_gap()
+      .members()
+      .all(group => group.all(at => labels[rows[at]] == labels[rows[group[0]]]))
+  }
 }
