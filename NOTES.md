@@ -38,6 +38,10 @@
 12. Flips change no cut, score or suggestion.
 13. Once strays are placed, every item is in exactly one of as many groups as were asked for. Items
     that weren't strays are together just if they were together before.
+14. The largest gap starts at height 0 only if there's no other gap. Otherwise, no gap that starts
+    above 0 is wider.
+15. The cut at the largest gap is the cut at that gap's lower height, or has all the items in one
+    group if there's no gap.
 
 ## Other rules that a user would notice
 - Where several pairs of groups are equally close, any of them may be joined first. The same items
@@ -46,7 +50,8 @@
 - A count that falls among joins of one height makes those that come first in `joins`.
 - Cuts have no tolerance, so a height's last digit can decide one. By average linkage, 10, 19, 13,
   0, 8, 5 and 6 last join at 12.000000000000002, and a cut at 12 gives two groups. An equilateral
-  triangle's sides differ by rounding, so its largest gap can split off a corner.
+  triangle's sides differ by rounding, so its largest gap can split off a corner, even if one is
+  listed twice.
 - The step from zero up to the first join isn't a gap. So the largest gap never puts every item in a
   group of its own, and two items are one group, however far apart.
 - Of gaps that are equally wide, the highest is cut, which gives the fewest groups.

@@ -46,7 +46,7 @@ If your function fails, so does `build`, with your failure.
 |-|-|
 | `cut_at_height(height)` | The groups that the joins at or below that height make. |
 | `cut_into(count)` | Exactly that many groups, even where joins tie. |
-| `cut_at_largest_gap()` | The groups in the widest gap between successive joins, or one group if there's no gap. |
+| `cut_at_largest_gap()` | The groups in the widest gap between successive joins, or one group if there's no gap. The step up from a join at height 0 is a last resort, as below. |
 | `largest_gap()` | The heights on each side of that gap and its number of groups, or none. |
 | `order_leaves(items, distance)` | Flips branches to make the sum of distances between neighbors as small as it can be. Pass the items that you built the tree from. |
 | `flip(at)` | Swaps the branches of `joins[at]`. |
@@ -57,6 +57,15 @@ If your function fails, so does `build`, with your failure.
 These cuts return `Groups`, which has a `count`, the `labels` that give each item's group, and
 `members()`, which lists each group's items. Groups are numbered from 0, in the order of their first
 items.
+
+**Repeated rows** join at height 0. By every linkage, the step up from there only counts as a gap if
+there's no other, however narrow. So (0, 0), (0, 10), (15, 0) and (15, 10) are two pairs even if you
+list a point twice, and 3, 3, 8, 8 is still two groups. To get just the copies together, call
+`cut_at_height(0.0)`.
+
+**Rows that only nearly repeat can ruin the largest gap,** since nothing tells them from a real
+tight group. Add (0, 1) to those four points, and complete linkage's largest gap is from 1 to 10,
+which gives four groups. `suggest_cuts` copes with such rows, and here it puts two groups first.
 
 Every order steps once between each join's branches, so it pays at least the smallest distance
 between them. `order_leaves` ranks orders by their *excess*, which is the rest of their sum. So an
@@ -181,8 +190,12 @@ Of trees and their plain cuts, which have no least size:
 - A finer cut only splits the groups of a coarser one, whether each is by height, count or gap.
 - Flipping branches or ordering the leaves never changes a height, or which items are together in a
   branch or a plain cut. If ordering fails, the tree is as it was.
-- A cut by count has that many groups, a cut by height makes just the joins at or below it, and no
-  gap is wider than the one that's cut. Heights and gaps are F64s, so rounding can decide a tie.
+- A cut by count has that many groups, and a cut by height makes just the joins at or below it.
+- The largest gap starts at height 0 only if there's no other gap. Otherwise, no gap that starts
+  above 0 is wider, and no higher one is as wide. Heights and gaps are F64s, so rounding can decide
+  a tie.
+- The cut at the largest gap is the cut at that gap's lower height, or has all the items in one group
+  if there's no gap. If joins have two or more heights above 0, it has fewer groups than the cut at 0.
 - A cut is refused just if its height is NaN or its count is out of range.
 - No group is empty, and groups are numbered in the order of their first items.
 - `build` refuses any distance that's negative, infinite or NaN. If there's none, and your function

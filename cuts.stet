@@ -68,6 +68,9 @@ pub data Gap { below: F64, above: F64, group_count: Size }
 
 // Returns the widest gap between successive joins, or none if no two joins differ in height. Of
 // gaps that are equally wide, it returns the highest, which gives the fewest groups.
+//
+// Repeated items join at height 0, and the step up from there says nothing about how the distinct
+// ones group. So it only counts if there's no other gap.
 pub fn Tree.largest_gap(self) -> Gap? {
   claim match result {
     none => every at in 1..@joins.size { @gap_below(at) <= 0.0 }
@@ -89,12 +92,16 @@ pub fn Tree.largest_gap(self) -> Gap? {
           and widest == @gap_below(best)
           and gap.below == @joins[best - 1].height
           and gap.above == @joins[best].height
+          and (gap.below > 0.0 or every i in best + 1..@joins.size { @gap_below(i) <= 0.0 })
           and every i in best + 1..@joins.size { @gap_below(i) < widest }
       }
     }
 
     below = @joins[at - 1].height
     above = @joins[at].height
+
+    // The step up from 0 is the lowest, so any other gap has been found by then.
+    if below == 0.0 and largest is not none { break }
     if above - below > widest {
       widest = above - below
       largest = Gap { below, above, group_count: @size - at }

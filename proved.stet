@@ -92,6 +92,11 @@ pub proof fn gap_cut_is_at_its_lower_height(tree: Tree) {
     some(gap) =>
       cut.count == gap.group_count and are_same_groups(cut, tree.cut_at_height(gap.below))
   }
+
+  if tree.largest_gap() is some(gap) {
+    prove cut.count == gap.group_count
+    prove tree.cut_at_height(gap.below).count == gap.group_count
+  }
 }
 
 // Repeated rows never leave each distinct item in a group of its own, so long as the distinct items
@@ -100,6 +105,8 @@ pub proof fn gap_cut_joins_more_than_copies(tree: Tree, low: Size, high: Size) {
   require low < high < tree.joins.size, 0.0 < tree.joins[low].height < tree.joins[high].height
 
   claim tree.cut_at_largest_gap().count < tree.cut_at_height(0.0).count
+
+  heights_differ_at_a_gap(tree, low, high)
 }
 
 // With one least size, each group of a finer cut lies inside one group of a coarser cut. Both ways
@@ -436,6 +443,18 @@ proof fn stay_apart(tree: Tree, measured: Distances, a: Size, b: Size, made: Int
     mergetrees.top_lasts(tree, b, join.left, made - 1)
     mergetrees.top_lasts(tree, b, join.right, made - 1)
     prove measured.at(b, a) > join.height
+  }
+}
+
+proof fn heights_differ_at_a_gap(tree: Tree, low: Size, high: Size) {
+  require low < high < tree.joins.size, tree.joins[low].height < tree.joins[high].height
+
+  claim any at in low + 1..high + 1 { tree.gap_below(at) > 0.0 }
+
+  if tree.joins[high - 1].height == tree.joins[high].height {
+    heights_differ_at_a_gap(tree, low, high - 1)
+  } else {
+    prove tree.gap_below(high) > 0.0
   }
 }
 
