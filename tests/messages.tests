@@ -1,5 +1,6 @@
 // How refusals word a number of groups.
 
+import mergetrees { BadCut, StraysFormGroup, TooManyGroups }
 import ./samples { on_line }
 
 fn refusal_with_strays(items: [F64], count: Int, least_size: Int) -> Text {
@@ -21,4 +22,16 @@ test "so does the refusal to cut no items into 1 group" {
   }
 
   panic("the cut wasn't refused")
+}
+
+test "every refusal gives its count in plain digits, with a noun that agrees" (drawn: Int) {
+  count = each(drawn, -1, 0, 1, 2, 11, 1200)
+  noun = if count == 1 { "group" } else { "groups" }
+  message = each(
+    "{BadCut.count_out_of_range(count)}",
+    "{TooManyGroups { count, most: 0 }}",
+    "{StraysFormGroup { count, most: 0 }}",
+  )
+
+  expect message.contains(" {count} {noun} ") or message.contains(" {count} {noun},")
 }
