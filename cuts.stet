@@ -36,9 +36,15 @@ BadCut is Shown {
   fn text(self) -> Text {
     match self {
       :height_is_nan => "can't cut a tree at a height of NaN"
-      :count_out_of_range(count) => "can't cut these items into {count} groups, with none empty"
+      :count_out_of_range(count) =>
+        "can't cut these items into {groups_text(count)}, with none empty"
     }
   }
+}
+
+// `Int.with_noun` would put commas in a large count, which a message's other numbers don't have.
+fn groups_text(count: Int) -> Text {
+  if count == 1 { "1 group" } else { "{count} groups" }
 }
 
 // Returns the groups that the joins at or below this height make.

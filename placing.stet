@@ -11,7 +11,7 @@ pub data StraysFormGroup { count: Int, most: Size }
 
 StraysFormGroup is Shown {
   fn text(self) -> Text {
-    "can't place the strays of {@count} groups, since some are a group of their own "
+    "can't place the strays of {groups_text(@count)}, since some are a group of their own "
       + "in the cut into {@most}, which is the most that this least size can place"
   }
 }

@@ -69,7 +69,8 @@ pub data TooManyGroups { count: Int, most: Size }
 
 TooManyGroups is Shown {
   fn text(self) -> Text {
-    "can't cut these items into {@count} groups of the least size, since the most is {@most}"
+    "can't cut these items into {groups_text(@count)} of the least size, "
+      + "since the most is {@most}"
   }
 }
 
