@@ -1,6 +1,7 @@
 import mergetrees {
   BadDistance, BadLeastSize, Groups, GroupsWithStrays, Linkage, StraysFormGroup, TooManyGroups,
 }
+import random
 import sim
 import tasks
 import ./samples {
@@ -114,8 +115,57 @@ test "strays that are a whole group of a coarser cut can't be placed" {
   expect placed(items, 4) fails TooManyGroups { count: 4, most: 3 }
 }
 
+test "a larger least size can turn a placing into a refusal" {
+  items = [0.0, 1.0, 2.0, 10.0, 11.0, 12.0, 30.0, 31.0, 32.0, 200.0, 201.0, 300.0]
+  expect placed(items, 3, 2).count == 3
+  expect placed(items, 3, 3) fails StraysFormGroup { count: 3, most: 2 }
+}
+
+test "the count that's suggested first may be refused" {
+  items = [0.0, 1.0, 50.0, 51.0, 100.0, 101.0, 300.0, 590.0]
+  expect on_line(items).suggest_cuts(items, 2, 8, apart)[0].count == 3
+  expect placed(items, 3) fails StraysFormGroup { count: 3, most: 2 }
+}
+
+// The way that README.md shows for a count that placing refuses.
+fn nearest_labels(cut: GroupsWithStrays, amounts: [F64]) -> List<Size> {
+  nearest = cut.score(amounts, apart).nearest_groups
+  List.filled_by(amounts.size, at => cut.labels[at] else nearest[at])
+}
+
+test "a refused count's strays can take their nearest groups, which needn't nest" {
+  items = [0.0, 1.0, 10.0, 11.0, 30.0, 31.0, 200.0, 300.0]
+  tree = on_line(items)
+  expect nearest_labels(tree.cut_into_with_strays(3, 2), items) == [0, 0, 1, 1, 2, 2, 2, 2]
+  expect nearest_labels(tree.cut_into_with_strays(2, 2), items) == [0, 0, 0, 0, 0, 0, 1, 1]
+}
+
 // It takes more items than `any_tree` has for a stray to meet several splits.
 type ItemCount = Int where 0 <= it <= 40
+
+test "on skewed amounts, that way works for every count, refused or not" (
+  seed: Int,
+  size: ItemCount,
+  linkage: Linkage,
+  least_size: LeastSize,
+) {
+  var rng = random.new(seed)
+  amounts = List.filled_by(size, _ => (4.0 + rng.normal()).exp().round())
+  tree = on_line(amounts, linkage)
+  for count in 2..=size {
+    cut = tree.cut_into_with_strays(count, least_size) catch TooManyGroups(_) { break }
+    labels = nearest_labels(cut, amounts)
+    groups = cut.members()
+    for group, members in groups { expect members.all(item => labels[item] == group) }
+    for stray in cut.strays() {
+      means = groups.map(group => {
+        group.sum(member => apart(amounts[stray], amounts[member])) / F64(group.size)
+      })
+
+      expect means[labels[stray]] == means.min()
+    }
+  }
+}
 
 // Whole numbers, so that sums are exact in any order. Many of them tie.
 fn whole_table(seed: Int, size: Size) -> List<List<F64>> {
