@@ -44,8 +44,7 @@
     group if there's no gap.
 
 ## Other rules that a user would notice
-- Where several pairs of groups are equally close, any of them may be joined first. The same items
-  in the same order always give the same tree, but another order may give another.
+- Where several pairs of groups are equally close, any of them may be joined first.
 - In a new tree, each join's left branch is the one with the earliest item.
 - A count that falls among joins of one height makes those that come first in `joins`.
 - Cuts have no tolerance, so a height's last digit can decide one. By average linkage, 10, 19, 13,

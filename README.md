@@ -41,6 +41,11 @@ If your function fails, so does `build`, with your failure.
 | `:average` | The mean over all pairs with one item in each. |
 | `:ward` | The square root of twice what joining them adds to the sum of squared distances from each item to its group's center. Give it Euclidean distances, and don't square them. |
 
+**Where distances tie, shuffling the rows can change the tree,** and so its groups and suggestions.
+That's usual with ratings or other small whole numbers. Cut into two groups, 0, 1, 2 puts the 1 with
+the 0, but 2, 1, 0 puts it with the 2. Rows in the same order always give the same tree, so sort
+yours first if their order can vary.
+
 ## Using it
 | Call | What it gives |
 |-|-|
@@ -274,6 +279,7 @@ fail, so it covers whatever yours could answer. A function with side effects isn
 - That Ward's formula adds up to its definition by centers, and that average and Ward heights are
   right outside those ranges. For each linkage, the tests work every join out again from the items,
   in trees of up to 3,000. Smaller ones have ties, and distances that come from no geometry.
+- That rows in the same order give the same tree.
 - That average linkage never overflows, and when Ward linkage does.
 - That the order's exact sum is the smallest, but for the rounding of its excess. The tests try
   every order of trees with up to 9 leaves, and use a slower search on trees with up to 90.

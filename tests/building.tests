@@ -56,6 +56,18 @@ test "scaling the distances only scales the heights" (seed: Int, count: Count, l
   expect scaled.joins == plain.joins.map(join => Join { ..join, height: join.height * factor })
 }
 
+test "where distances tie, the order of the rows can decide the groups" {
+  // The 1 goes with whichever end is listed first.
+  items = if each(false, true) { [0.0, 1.0, 2.0] } else { [2.0, 1.0, 0.0] }
+  expect on_line(items, each(Linkage.all)).cut_into(2).labels == [0, 0, 1]
+}
+
+test "rows in the same order give the same tree" (seed: Int, count: Count, linkage: Linkage) {
+  points = grid_points(seed, count, 3)
+  tree = mergetrees.build(points, linkage, euclidean)
+  expect mergetrees.build(points, linkage, euclidean).joins == tree.joins
+}
+
 test "points are joined as each linkage defines" (seed: Int, count: Count, linkage: Linkage) {
   points = grid_points(seed, count, each(3, 1000))
   tree = mergetrees.build(points, linkage, euclidean)
