@@ -46,6 +46,11 @@ That's usual with ratings or other small whole numbers. Cut into two groups, 0, 
 the 0, but 2, 1, 0 puts it with the 2. Rows in the same order always give the same tree, so sort
 yours first if their order can vary.
 
+**Round a cosine distance up to 0,** as in `max(1.0 - cosine(a, b), 0.0)`. Any negative distance is
+refused, with no tolerance, and for (1, 1, 1) and itself, 1 minus the cosine rounds to −2.2e-16. It
+can also round to just above 0, as it does for (1, 1, 0), and then the row only nearly repeats. To
+keep that from ruining the largest gap, return 0 for equal rows.
+
 ## Using it
 | Call | What it gives |
 |-|-|

@@ -1,6 +1,6 @@
-// What repeated rows do to the largest gap.
+// What repeated rows do to the largest gap, and to the cosine distance.
 
-import mergetrees { Gap, Linkage, Tree }
+import mergetrees { BadDistance, Gap, Linkage, Tree }
 import random
 import ./samples { Fractions, Point, euclidean, fractional_table, from_table, on_line, positions }
 
@@ -86,4 +86,32 @@ test "wherever rows repeat, the largest gap joins more than the copies" (
       .members()
       .all(group => group.all(at => labels[rows[at]] == labels[rows[group[0]]]))
   }
+}
+
+fn cosine(a: [F64], b: [F64]) -> F64 { dot(a, b) / (dot(a, a).sqrt() * dot(b, b).sqrt()) }
+
+fn dot(a: [F64], b: [F64]) -> F64 { positions(a.size).sum(at => a[at] * b[at]) }
+
+test "a cosine distance just below 0 is refused, unless the caller rounds it up" {
+  rows: List<List<F64>> = [[1.0, 1.0, 1.0], [1.0, 1.0, 1.0]]
+  expect 1.0 - cosine(rows[0], rows[1]) == -F64.epsilon()
+  expect mergetrees.build(rows, :complete, (a, b) => 1.0 - cosine(a, b)) fails BadDistance {
+    first: 0,
+    second: 1,
+    ..,
+  }
+
+  tree = mergetrees.build(rows, :complete, (a, b) => max(1.0 - cosine(a, b), 0.0))
+  expect tree.height(:join(0)) == 0.0
+}
+
+test "one just above 0 ruins the largest gap, unless the caller returns 0 for equal rows" {
+  rows: List<List<F64>> = [[1.0, 1.0, 0.0], [1.0, 1.0, 0.0], [1.0, -1.0, 0.0], [-1.0, 0.0, 1.0]]
+  rounded = mergetrees.build(rows, :complete, (a, b) => max(1.0 - cosine(a, b), 0.0))
+  expect rounded.cut_at_largest_gap().labels == [0, 0, 1, 2]
+  exact = mergetrees.build(rows, :complete, (a, b) => {
+    if a == b { 0.0 } else { max(1.0 - cosine(a, b), 0.0) }
+  })
+
+  expect exact.cut_at_largest_gap().labels == [0, 0, 0, 1]
 }
