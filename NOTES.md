@@ -1,28 +1,14 @@
 # Notes
 
 ## Open questions about the spec
-- **Do cuts that place their strays have to nest?** The ticket puts each stray in its nearest group,
-  calls the result a cut like any other, and doesn't lift rules 3 and 10. These can't always both
-  hold, and where they clash we keep the rules. By complete linkage, with a least size of 2:
-  - Of 0, 2, 10, 13, 36, 60 and 64, count 2 has {36, 60, 64}. At count 3, 36 is a stray and is
-    nearest to {10, 13}, but we keep it with {60, 64}.
-  - Of 0, 1, 10, 11, 30, 31, 200 and 300, count 2 has {200, 300}. At count 3 both are strays, and
-    any group that took one would straddle two of count 2's. We refuse count 3.
-
-  Neither is rare. We cut 20 sets of 1,000 points, with 30 wild ones each, into 8 groups by each
-  linkage. With a least size of 20 or 50, none was refused, and 10% to 22% of the strays missed their
-  nearest group. With a least size of 5, 42 of the 60 cuts were refused, and with 2, five were.
-
-  If they needn't nest, each stray can take the nearest of all groups, and that refusal can go.
-- **Do they have to nest with the other kinds of cut?** We say no, beyond what rule 10 says, since
-  the ticket's own cases don't. Its case 2 gives {50, 10, 14} and {0, 2}, where the plain cut into 2
-  leaves 50 alone. Holding them to the plain cuts would refuse every cut that has a stray to place.
+None.
 
 ## Rules that must always hold
 1. Every item is exactly one leaf.
 2. No join is lower than the joins beneath it.
 3. A finer cut only splits the groups of a coarser one. That's so of any two plain cuts, and of any
-   two that place their strays by the same least size and distances.
+   two that place their strays by the same least size and distances, even where a stray then misses
+   its nearest group. Those needn't nest with the plain cuts.
 4. Flipping branches never changes which items belong together.
 5. Each join is of the two closest groups, and its height is the distance between them.
 6. A cut gives what was asked for: that many groups, or the groups as they are at that height.
