@@ -40,6 +40,15 @@ test "a narrower gap beats the step up from 0, and a cut at 0 has just the copie
   expect tree.cut_at_height(0.0).labels == [0, 0, 1, 1, 2, 2]
 }
 
+test "a gap of any width beats it, even the narrowest that there is" {
+  below = each(5e-324, 1.0, 1e300)
+  above = below.nextafter(F64.infinity())
+
+  // Each item is as far from all the earlier ones as its own value.
+  tree = mergetrees.build([0.0, 0.0, below, above], :complete, (_, later) => later)
+  expect tree.largest_gap() == Gap { below, above, group_count: 2 }
+}
+
 test "the step up from a join at 0 is the largest gap if there's no other" {
   tree = on_line([3.0, 3.0, 3.0, 8.0, 8.0, 8.0])
   expect tree.largest_gap() == Gap { below: 0.0, above: 5.0, group_count: 2 }
@@ -58,6 +67,17 @@ test "a point that only nearly repeats is a tight group, but suggestions find th
   expect tree.cut_at_largest_gap().labels == [0, 1, 2, 3, 0]
   best = tree.suggest_cuts(points, 1, 4, euclidean)[0]
   expect best.count == 2 and best.cut().labels == [0, 0, 1, 1, 0]
+}
+
+test "four clouds with 50 coordinates are still found when a row repeats" {
+  var rng = random.new(1)
+  centers = List.filled_by(4, _ => List.filled_by(50, _ => rng.normal()))
+  points = List.filled_by(200, at => centers[at % 4].map(x => x + rng.normal()))
+  tree = mergetrees.build(points + [points[0]], each(Linkage.all), (a, b) => {
+    positions(50).sum(at => (a[at] - b[at]).powi(2)).sqrt()
+  })
+
+  expect tree.cut_at_largest_gap().labels == positions(201).map(at => Size(at % 4))
 }
 
 // It takes three distinct items to have a gap that starts above 0.
