@@ -276,7 +276,6 @@ pub proof fn flips_keep_strays_by_count(tree: Tree, flipped: Tree, count: Int, l
 
   last = last_cut(tree, count, least_size)
   mergetrees.flips_keep_sizes(tree, flipped, last, least_size)
-  prove flipped.is_cut_after(last, flipped.cut_into_with_strays(count, least_size))
 }
 
 // The order that the claims work out for some flips is the one that `leaves` gives after them.

@@ -99,7 +99,6 @@ pub fn Tree.suggest_cuts<T: Any, E>(
   most = min(greatest_count, most_of(counts))
   var made = List<Size>()
   for count in reverse 2..most + 1 {
-    invariant made.size == max(most + 1 - max(count, 2), 0)
     invariant every at, joins in made { joins < counts.size and counts[joins] == most - at }
 
     made.push(last_cut_with(counts, count) else panic("a join changes the count by at most 1"))

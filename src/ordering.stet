@@ -255,6 +255,7 @@ fn Search.find_costs(edit self, fork: Fork) {
   })
 
   for at, half in left.halves() {
+    // Every left leaf before this half has its costs.
     invariant @is_solved(
       fork,
       if at == 0 { left.start } else if at == 1 { left.middle } else { left.end },

@@ -90,7 +90,6 @@ proof fn sum_stays_in_range(sum: F64, score: F64, count: Size) {
   claim F64(-count - 1) <= sum + score <= F64(count + 1)
 
   (low, high) = (F64(-count), F64(count))
-  prove F64(-count - 1) == low + F64(-1)
   prove low + -1.0 <= sum + -1.0 <= sum + score  // This mirrors the next step.
   prove sum + score <= sum + 1.0 <= high + 1.0
 }

@@ -178,7 +178,7 @@ proof fn three_keep_order(a: F64, more_a: F64, between: F64, b: F64, more_b: F64
   // The prover follows a change to one side of a sum at a time.
   sums_keep_order(a, more_a, between)
   sums_keep_order(a + between, more_a + between, b)
-  sums_keep_order(b, more_b, more_a + between)
+  sums_keep_order(b, more_b, more_a + between)  // The last term grows too.
 }
 
 proof fn no_order_is_shorter(

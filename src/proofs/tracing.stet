@@ -108,8 +108,9 @@ proof fn order_has_its_cost(
   costs_are_symmetric(tree, forks, search, join.right, fork.right, inner_right, outer_right)
   costs_are_symmetric(tree, forks, search, :join(at), fork.whole(), outer_left, outer_right)
 
-  // Each branch runs between one of the join's ends and the seam that was traced.
   (left, right) = (tree.order(join.left, flips), tree.order(join.right, flips))
+
+  // Each branch runs between one of the join's ends and the seam that was traced.
   prove if flips[at] {
     runs_between(left, search.leaves, inner_left, outer_left)
       and runs_between(right, search.leaves, outer_right, inner_right)
