@@ -69,9 +69,9 @@ These cuts return `Groups`, which has a `count`, the `labels` that give each ite
 items.
 
 **Repeated rows** join at height 0. By every linkage, the step up from there only counts as a gap if
-there's no other, however narrow. So (0, 0), (0, 10), (15, 0) and (15, 10) are two pairs even if you
-list a point twice, and 3, 3, 8, 8 is still two groups. To get just the copies together, call
-`cut_at_height(0.0)`.
+there's no other gap of any width. So (0, 0), (0, 10), (15, 0) and (15, 10) are two pairs even if
+you list a point twice. Items 3, 3, 8, 8 have no other gap, and are two groups. To get just the
+copies together, call `cut_at_height(0.0)`.
 
 **Rows that only nearly repeat can ruin the largest gap,** since nothing tells them from a real
 tight group. Add (0, 1) to those four points, and complete linkage's largest gap is from 1 to 10,
@@ -226,8 +226,9 @@ Of trees and their plain cuts, which have no least size:
 - The largest gap starts at height 0 only if there's no other gap. Otherwise, no gap that starts
   above 0 is wider, and no higher one is as wide. Heights and gaps are F64s, so rounding can decide
   a tie.
-- The cut at the largest gap is the cut at that gap's lower height, or has all the items in one group
-  if there's no gap. If joins have two or more heights above 0, it has fewer groups than the cut at 0.
+- The cut at the largest gap is the cut at that gap's lower height, or has all the items in one
+  group if there's no gap. If the joins have two or more different heights above 0, it has fewer
+  groups than the cut at 0.
 - A cut is refused just if its height is NaN or its count is out of range.
 - No group is empty, and groups are numbered in the order of their first items.
 - `build` refuses any distance that's negative, infinite or NaN. If there's none, and your function
