@@ -1,8 +1,18 @@
 import mergetrees { Gap, Groups, Linkage, Tree }
-import ./samples { Count, any_tree, on_line, positions }
+import ./samples { Count, any_tree, apart, on_line, positions }
 
 // Its joins are at 1, 3, 11 and 30.
 fn sample() -> Tree { on_line([10.0, 0.0, 11.0, 3.0, 30.0]) }
+
+test "one tree can be cut by gap, count and height, and then ordered" {
+  prices = [10.0, 52.0, 11.0, 50.0, 100.0, 13.0]
+  var tree = on_line(prices, :average)
+  expect tree.cut_at_largest_gap().members() == [[0, 2, 5], [1, 3], [4]]
+  expect tree.cut_into(2).labels == [0, 0, 0, 0, 1, 0]
+  expect tree.cut_at_height(2.0).labels == [0, 1, 0, 1, 2, 3]
+  tree.order_leaves(prices, apart)
+  expect tree.leaves().map(item => prices[item]) == [10.0, 11.0, 13.0, 50.0, 52.0, 100.0]
+}
 
 test "a cut by count numbers its groups by their first items" {
   groups = sample().cut_into(3)
@@ -13,6 +23,14 @@ test "a cut by count numbers its groups by their first items" {
 test "a join at exactly the cut's height is made" {
   expect sample().cut_at_height(3.0).labels == [0, 1, 0, 1, 2]
   expect sample().cut_at_height(2.999).labels == [0, 1, 0, 2, 3]
+}
+
+test "a cut by height has no tolerance for a join's last digit" {
+  tree = on_line([10.0, 19.0, 13.0, 0.0, 8.0, 5.0, 6.0], :average)
+  last = tree.height(:join(5))
+  expect last == 12.000000000000002
+  expect tree.cut_at_height(12.0).labels == [0, 1, 0, 0, 0, 0, 0]
+  expect tree.cut_at_height(last).count == 1
 }
 
 test "a height beyond the tree gives one group, or one for each item" {

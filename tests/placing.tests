@@ -8,7 +8,7 @@ import ./samples {
   Fractions, LeastSize, Point, apart, arbitrary_table, euclidean, fractional_table, from_table,
   grid_points, on_line, positions,
 }
-import ./scoring { Unmeasurable, two_pairs }
+import ./scoring { Unmeasurable, negative_from_2_to_10, two_pairs }
 
 fn placed(items: [F64], count: Int, least_size: Int = 2) -> Groups {
   on_line(items).cut_into_placing_strays(count, least_size, items, apart)
@@ -90,6 +90,11 @@ test "placing fails as building does" {
   }) fails Unmeasurable {}
 }
 
+test "placing never meets a bad distance between two items that aren't strays" {
+  cut = on_line(two_pairs).cut_into_placing_strays(2, 2, two_pairs, negative_from_2_to_10)
+  expect cut.labels == [0, 0, 1, 1, 1]
+}
+
 test "placing with the wrong number of items is a bug, even with no strays" {
   items = List.filled(each(4, 6), 0.0)
   count = each(1, 2)
@@ -105,6 +110,15 @@ test "a stray stays inside its group of the coarser cut, even if another is near
   expect on_line(items).cut_into_with_strays(3, 2).score(items, apart).nearest_groups[4] == 1
   expect placed(items, 2).labels == [0, 0, 0, 0, 1, 1, 1]
   expect placed(items, 3).labels == [0, 0, 1, 1, 2, 2, 2]
+}
+
+test "a stray stays inside its group of the coarser cut, even if a lower group is as near" {
+  items = [10.0, 5.0, 7.0, 3.0, 5.0, 7.0, 1.0, 1.0]
+  cut = on_line(items).cut_into_with_strays(3, 2)
+  expect cut.members() == [[1, 4], [2, 5], [6, 7]] and cut.strays() == [0, 3]
+  expect cut.score(items, apart).nearest_groups[3] == 0
+  expect placed(items, 2).labels == [0, 0, 0, 1, 0, 0, 1, 1]
+  expect placed(items, 3).labels == [0, 1, 0, 2, 1, 0, 2, 2]
 }
 
 test "strays that are a whole group of a coarser cut can't be placed" {

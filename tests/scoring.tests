@@ -48,6 +48,11 @@ test "a bad distance between two items is refused" {
   expect cut.score(two_pairs, negative_from_2_to_10) fails BadDistance { first: 1, second: 2, .. }
 }
 
+test "scoring refuses too few groups before a bad distance" {
+  cut = on_line(two_pairs).cut_into(1)
+  expect cut.score(two_pairs, negative_from_2_to_10) fails TooFewGroups { count: 1 }
+}
+
 pub fn negative_from_2_to_10(a: F64, b: F64) -> F64 {
   if a == 2.0 and b == 10.0 { -1.0 } else { apart(a, b) }
 }

@@ -72,6 +72,12 @@ test "a count below 1 is refused, even where every item could be a stray" {
   expect tree.cut_into_with_strays(2, 0) fails BadLeastSize { least_size: 0 }
 }
 
+test "a bad least size is refused before a bad height or count" {
+  tree = on_line([0.0, 2.0, 10.0])
+  expect tree.cut_at_height_with_strays(F64.nan(), 0) fails BadLeastSize { least_size: 0 }
+  expect tree.cut_into_with_strays(0, 0) fails BadLeastSize { least_size: 0 }
+}
+
 test "an empty tree has no groups and no strays" {
   least_size = each(1, 2)
   cut = on_line([]).cut_into_with_strays(0, least_size)

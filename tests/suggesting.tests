@@ -28,6 +28,14 @@ test "the best cut comes first, at any scale, and whether or not the leaves are 
   expect tree.suggest_cuts(items, 1, 1, apart).is_empty()
 }
 
+test "of two cuts with one count, the one with more joins is scored and suggested" {
+  items = [0.0, 1.0, 3.0, 7.0, 20.0, 22.0, 60.0, 63.0]
+  suggestions = on_line(items).suggest_cuts(items, 2, 10, apart)
+  expect summary(suggestions) == "3 (0.841972), 2 (0.811311)"
+  expect values(suggestions[0].cut(), items) == [[0.0, 1.0, 3.0, 7.0], [20.0, 22.0], [60.0, 63.0]]
+  expect suggestions[0].cut().score(items, apart).overall.to_fixed(6) == "0.841972"
+}
+
 test "five clouds are found among wild points" {
   var rng = random.new(each(0..40))
   clouds = List.filled_by(300, at => Point {
@@ -67,6 +75,13 @@ test "a least size below 1 or a bad distance is refused" {
     first: 1,
     second: 2,
     ..,
+  }
+}
+
+test "suggesting refuses a bad least size before a bad distance" {
+  tree = on_line(two_pairs)
+  expect tree.suggest_cuts(two_pairs, 0, 5, negative_from_2_to_10) fails BadLeastSize {
+    least_size: 0,
   }
 }
 
