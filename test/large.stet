@@ -38,7 +38,7 @@ fn center(group: [Point]) -> Point {
 }
 
 // The distance between two groups, worked out from their points.
-fn by_definition(linkage: Linkage, a: [Point], b: [Point]) -> F64 {
+fn linkage_from_points(linkage: Linkage, a: [Point], b: [Point]) -> F64 {
   pair_count = F64(a.size * b.size)
   match linkage {
     :complete => a.flat_map(p => b.map(q => euclidean(p, q))).max() else panic("a group is empty")
@@ -55,10 +55,11 @@ fn confirm_closest_are_joined(tree: Tree, points: [Point], linkage: Linkage) {
     tolerance = join.height * 1e-9
     left = groups.swap_remove(join.left) else panic("a branch isn't a group")
     right = groups.swap_remove(join.right) else panic("a branch isn't a group")
-    height = by_definition(linkage, left, right)
+    height = linkage_from_points(linkage, left, right)
     confirm(join.height.is_near(height, tolerance), "each join to be at its groups' distance")
     for _, other in groups {
-      nearer = min(by_definition(linkage, left, other), by_definition(linkage, right, other))
+      nearer =
+        min(linkage_from_points(linkage, left, other), linkage_from_points(linkage, right, other))
       confirm(nearer >= join.height - tolerance, "each join to be of the closest groups")
     }
 

@@ -73,7 +73,7 @@ test "points are joined as each linkage defines" (seed: Int, count: Count, linka
   tree = mergetrees.build(points, linkage, euclidean)
   table = points.map(a => points.map(b => euclidean(a, b)))
   expect_closest_are_joined(tree, (a, b) => match linkage {
-    :complete | :average => by_definition(table, linkage, a, b)
+    :complete | :average => linkage_from_table(table, linkage, a, b)
     :ward =>
       F64.sqrt(2.0 * max(scatter(points, a + b) - scatter(points, a) - scatter(points, b), 0.0))
   })
@@ -106,7 +106,7 @@ test "a group that grows an item at a time is weighed by its whole size" {
 fn expect_follows_definition(table: [List<F64>], linkage: Linkage) {
   expect_closest_are_joined(
     from_table(table, linkage),
-    (a, b) => by_definition(table, linkage, a, b),
+    (a, b) => linkage_from_table(table, linkage, a, b),
   )
 }
 
@@ -140,7 +140,7 @@ fn expect_closest_are_joined(tree: Tree, distance: fn([Size], [Size]) -> F64) {
 }
 
 // The distance between two groups, worked out from their items each time.
-fn by_definition(table: [List<F64>], linkage: Linkage, a: [Size], b: [Size]) -> F64 {
+fn linkage_from_table(table: [List<F64>], linkage: Linkage, a: [Size], b: [Size]) -> F64 {
   across = a.flat_map(i => b.map(j => table[i][j]))
   match linkage {
     :complete => across.max() else panic("a group has an item")

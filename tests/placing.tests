@@ -199,7 +199,7 @@ test "every count places its strays as defined, and measures no pair twice" (
   var coarser = List<Size>.filled(size, 0), most: Size = 0
   for count in 1..=size {
     cut = tree.cut_into_with_strays(count, least_size) catch TooManyGroups(_) { break }
-    if count > most + 1 or by_definition(cut, coarser, table) is none {
+    if count > most + 1 or placed_by_definition(cut, coarser, table) is none {
       expect tree.cut_into_placing_strays(
         count,
         least_size,
@@ -215,7 +215,7 @@ test "every count places its strays as defined, and measures no pair twice" (
       table[a][b]
     })
 
-    expect found.count == count and found.members() == by_definition(cut, coarser, table)
+    expect found.count == count and found.members() == placed_by_definition(cut, coarser, table)
     expect Set.of(asked).size == asked.size
     expect asked.all(((a, b)) => a < b and (cut.labels[a] is none or cut.labels[b] is none))
     coarser = found.labels
@@ -225,7 +225,11 @@ test "every count places its strays as defined, and measures no pair twice" (
 
 // Each stray takes the nearest group that lies inside its group in `coarser`. Returns none if some
 // stray has no such group.
-fn by_definition(cut: GroupsWithStrays, coarser: [Size], table: [List<F64>]) -> List<List<Size>>? {
+fn placed_by_definition(
+  cut: GroupsWithStrays,
+  coarser: [Size],
+  table: [List<F64>],
+) -> List<List<Size>>? {
   before = cut.members()
   var after = copy before
   for stray in cut.strays() {

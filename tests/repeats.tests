@@ -4,7 +4,8 @@ import mergetrees { BadDistance, Gap, Linkage, Tree }
 import random
 import ./samples { Fractions, Point, euclidean, fractional_table, from_table, on_line, positions }
 
-const two_pairs: List<Point> = [
+// Its corners are two pairs, one on each short side.
+const rectangle: List<Point> = [
   Point { x: 0.0, y: 0.0 },
   Point { x: 0.0, y: 10.0 },
   Point { x: 15.0, y: 0.0 },
@@ -20,14 +21,14 @@ test "a repeated point leaves two pairs as two groups" {
     (Linkage.ward, "11.547005", "23.380904"),
   )
 
-  tree = mergetrees.build(two_pairs + [two_pairs[0]], linkage, euclidean)
+  tree = mergetrees.build(rectangle + [rectangle[0]], linkage, euclidean)
   expect tree.cut_at_largest_gap().labels == [0, 0, 1, 1, 0]
   gap = gap_of(tree)
   expect gap.below.to_fixed(6) == below and gap.above.to_fixed(6) == above and gap.group_count == 2
 }
 
 test "so does repeating every point, however the leaves are ordered" {
-  points = two_pairs + two_pairs
+  points = rectangle + rectangle
   var tree = mergetrees.build(points, each(Linkage.all), euclidean)
   if each(false, true) { tree.order_leaves(points, euclidean) }
   expect tree.cut_at_largest_gap().labels == [0, 0, 1, 1, 0, 0, 1, 1]
@@ -61,7 +62,7 @@ test "copies of one item have no gap, and nor do two items" {
 }
 
 test "a point that only nearly repeats is a tight group, but suggestions find the two pairs" {
-  points = two_pairs + [Point { x: 0.0, y: 1.0 }]
+  points = rectangle + [Point { x: 0.0, y: 1.0 }]
   tree = mergetrees.build(points, :complete, euclidean)
   expect tree.largest_gap() == Gap { below: 1.0, above: 10.0, group_count: 4 }
   expect tree.cut_at_largest_gap().labels == [0, 1, 2, 3, 0]

@@ -105,7 +105,7 @@ test "any cut scores as defined, and each pair is measured once" (
     })
 
     expect asked.sorted() == all_pairs(size)
-    expected = by_definition(cut, table)
+    expected = scores_by_definition(cut, table)
     expect scores.nearest_groups == expected.nearest_groups
     expect are_near(scores.of_items + [scores.overall], expected.of_items + [expected.overall])
   }
@@ -120,7 +120,7 @@ fn are_near(found: [F64], expected: [F64]) -> Bool {
     and positions(found.size).all(at => found[at].is_near(expected[at], 1e-14))
 }
 
-pub fn by_definition(cut: GroupsWithStrays, table: [List<F64>]) -> Scores {
+pub fn scores_by_definition(cut: GroupsWithStrays, table: [List<F64>]) -> Scores {
   groups = cut.members()
   var of_items = List<F64>(), nearest_groups = List<Size>()
   for item, label in cut.labels {

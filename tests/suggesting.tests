@@ -6,7 +6,7 @@ import ./samples {
   Count, Fractions, LeastSize, Point, any_tree, apart, arbitrary_table, euclidean, fractional_table,
   from_table, on_line, pairs_and_outlier, positions, values,
 }
-import ./scoring { Unmeasurable, all_pairs, by_definition, negative_from_2_to_10, two_pairs }
+import ./scoring { Unmeasurable, all_pairs, scores_by_definition, negative_from_2_to_10, two_pairs }
 
 fn summary(suggestions: [Suggestion]) -> Text {
   suggestions.map(each => "{each.count} ({each.score.to_fixed(6)})").join(", ")
@@ -187,7 +187,7 @@ fn expect_as_defined(tree: Tree, table: [List<F64>], least_size: Int, greatest_c
     suggestion =
       suggestions.first_where(each => each.count == count) else panic("a count is missing")
     expect suggestion.cut().labels == cut.labels
-    expect suggestion.score.is_near(by_definition(cut, table).overall, 1e-14)
+    expect suggestion.score.is_near(scores_by_definition(cut, table).overall, 1e-14)
     expected_size += 1
   }
 
