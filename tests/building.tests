@@ -1,11 +1,11 @@
 import mergetrees { BadDistance, Join, Linkage, Overflow, Tree }
 import ./samples {
   Count, Fractions, Point, arbitrary_table, euclidean, fractional_table, from_table, grid_points,
-  on_line, positions,
+  interleaved_pairs, on_line, positions,
 }
 
 test "a tree records each join's branches, height and size" {
-  tree = on_line([10.0, 0.0, 11.0, 3.0, 30.0])
+  tree = on_line(interleaved_pairs)
   expect tree.joins == [
     Join { left: :leaf(0), right: :leaf(2), height: 1.0, size: 2 },
     Join { left: :leaf(1), right: :leaf(3), height: 3.0, size: 2 },

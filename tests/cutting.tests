@@ -1,8 +1,7 @@
 import mergetrees { Gap, Groups, Linkage, Tree }
-import ./samples { Count, any_tree, apart, on_line, positions }
+import ./samples { Count, any_tree, apart, interleaved_pairs, on_line, plain_groups, positions }
 
-// Its joins are at 1, 3, 11 and 30.
-fn sample() -> Tree { on_line([10.0, 0.0, 11.0, 3.0, 30.0]) }
+fn sample() -> Tree { on_line(interleaved_pairs) }
 
 test "one tree can be cut by gap, count and height, and then ordered" {
   prices = [10.0, 52.0, 11.0, 50.0, 100.0, 13.0]
@@ -125,18 +124,6 @@ test "the widest gap that starts above 0 is cut, or else the only gap" (
 
 fn only_splits(fine: Groups, coarse: Groups) -> Bool {
   fine.members().all(group => group.all(item => coarse.labels[item] == coarse.labels[group[0]]))
-}
-
-// Makes the first joins one at a time, on plain lists of items.
-pub fn plain_groups(tree: Tree, made: Size) -> List<List<Size>> {
-  var groups = positions(tree.size).map(item => List<Size>.filled(1, item))
-  for at in 0..made {
-    joined = tree.leaves_under(:join(at)).sorted()
-    groups.retain(group => not joined.has(group[0]))
-    groups.push(joined)
-  }
-
-  groups.sorted()
 }
 
 expect "{mergetrees.BadCut.height_is_nan}" == "can't cut a tree at a height of NaN"

@@ -1,10 +1,9 @@
 import math
 import mergetrees { BadDistance, Linkage, Node, Overflow, Tree }
 import random
-import ./flipping { expect_same_groups }
 import ./samples {
-  Count, Fractions, apart, arbitrary_table, fractional_table, from_table, island_table, on_line,
-  positions,
+  Count, Fractions, apart, arbitrary_table, expect_same_groups, fractional_table, from_table,
+  interleaved_pairs, island_table, on_line, positions,
 }
 
 type Few = Int where 0 <= it <= 9
@@ -165,7 +164,7 @@ test "one item that's far away doesn't keep the others out of order" {
 }
 
 test "a failure leaves the tree as it was" {
-  points = [10.0, 0.0, 11.0, 3.0, 30.0]
+  points = interleaved_pairs
   var tree = on_line(points)
   expect tree.order_leaves(points, (a, b) => a - b) fails BadDistance { first: 0, second: 2, .. }
   expect tree.joins == on_line(points).joins
@@ -180,14 +179,14 @@ test "ordering overflows if every order's excess does, and leaves the tree as it
 }
 
 test "distances that every order pays alike can't overflow" {
-  points = [10.0, 0.0, 11.0, 3.0, 30.0]
+  points = interleaved_pairs
   var tree = on_line(points)
   tree.order_leaves(points, (a, b) => 1e308 + apart(a, b))
   expect tree.joins == on_line(points).joins
 }
 
 test "an overflow in an order that isn't chosen does no harm" {
-  points = [10.0, 0.0, 11.0, 3.0, 30.0]
+  points = interleaved_pairs
   var tree = on_line(points)
   tree.order_leaves(points, (a, b) => if [3.0, 1.0, 7.0, 19.0].has(apart(a, b)) {
     1.0

@@ -5,17 +5,12 @@ import random
 import sim
 import tasks
 import ./samples {
-  Fractions, LeastSize, Point, apart, arbitrary_table, euclidean, fractional_table, from_table,
-  grid_points, on_line, positions,
+  Fractions, LeastSize, Point, Unmeasurable, apart, arbitrary_table, euclidean, fractional_table,
+  from_table, grid_points, negative_from_2_to_10, on_line, positions, two_pairs, values,
 }
-import ./scoring { Unmeasurable, negative_from_2_to_10, two_pairs }
 
 fn placed(items: [F64], count: Int, least_size: Int = 2) -> Groups {
   on_line(items).cut_into_placing_strays(count, least_size, items, apart)
-}
-
-fn values(cut: Groups, items: [F64]) -> List<List<F64>> {
-  cut.members().map(group => group.map(item => items[item]))
 }
 
 fn labels_in_two(pairs: [(F64, F64)]) -> List<Size> {
@@ -30,12 +25,13 @@ test "a stray joins its nearest group and is scored there, however the leaves ar
   if each(false, true) { tree.order_leaves(items, apart) }
   expect tree.cut_into_with_strays(3, 2).strays() == [6]
   three = tree.cut_into_placing_strays(3, 2, items, apart)
-  expect three.count == 3 and values(three, items) == [[0.0, 2.0], [10.0, 13.0], [60.0, 64.0, 85.0]]
+  expect three.count == 3
+    and values(three.members(), items) == [[0.0, 2.0], [10.0, 13.0], [60.0, 64.0, 85.0]]
   scores = three.score(items, apart)
   expect scores.overall.to_fixed(6) == "0.740320" and scores.of_items[6].to_fixed(6) == "0.687075"
   two = tree.cut_into_placing_strays(2, 2, items, apart)
-  expect values(two, items) == [[0.0, 2.0, 10.0, 13.0], [60.0, 64.0, 85.0]]
-  expect values(tree.cut_into_placing_strays(1, 2, items, apart), items) == [items]
+  expect values(two.members(), items) == [[0.0, 2.0, 10.0, 13.0], [60.0, 64.0, 85.0]]
+  expect values(tree.cut_into_placing_strays(1, 2, items, apart).members(), items) == [items]
 }
 
 test "a placed stray counts as its group's first item, at any scale" {
@@ -46,7 +42,8 @@ test "a placed stray counts as its group's first item, at any scale" {
 
 test "strays that were together are placed one by one" {
   items = [0.0, 1.0, 3.0, 20.0, 22.0, 26.0, 100.0, 105.0]
-  expect values(placed(items, 2, 3), items) == [[0.0, 1.0, 3.0], [20.0, 22.0, 26.0, 100.0, 105.0]]
+  expect values(placed(items, 2, 3).members(), items)
+    == [[0.0, 1.0, 3.0], [20.0, 22.0, 26.0, 100.0, 105.0]]
 
   // By these distances, the last item is on the other side.
   moved = items.map(item => if item == 105.0 { -105.0 } else { item })
@@ -73,7 +70,7 @@ test "placing refuses what the cut with strays does" {
 }
 
 test "a least size of 1 leaves nothing to place, and nor does an empty tree" {
-  expect values(placed(two_pairs, 3, 1), two_pairs) == [[0.0, 2.0], [10.0, 14.0], [50.0]]
+  expect values(placed(two_pairs, 3, 1).members(), two_pairs) == [[0.0, 2.0], [10.0, 14.0], [50.0]]
   expect placed([7.0], 1, 1).labels == [0]
   expect placed([], 0).count == 0
 }

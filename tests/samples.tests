@@ -1,19 +1,33 @@
-// Inputs that several test files share.
+// The inputs, helpers and slow models that several test files share. Those files import this one,
+// and never each other.
 
-import mergetrees { GroupsWithStrays, Linkage, Tree }
+import mergetrees { GroupsWithStrays, Linkage, Scores, Tree }
 import random
 
 pub fn apart(a: F64, b: F64) -> F64 { (a - b).abs() }
+
+pub fn negative_from_2_to_10(a: F64, b: F64) -> F64 {
+  if a == 2.0 and b == 10.0 { -1.0 } else { apart(a, b) }
+}
+
+// A failure of the caller's own distance function.
+pub data Unmeasurable {}
 
 pub fn on_line(points: [F64], linkage: Linkage = :complete) -> Tree {
   mergetrees.build(points, linkage, apart)
 }
 
+// With a least size of 2, the cut into 2 has the 50 as a stray.
+pub const two_pairs: List<F64> = [0.0, 2.0, 10.0, 14.0, 50.0]
+
+// By complete linkage, these join at 1, 3, 11 and 30.
+pub const interleaved_pairs: List<F64> = [10.0, 0.0, 11.0, 3.0, 30.0]
+
 pub const pairs_and_outlier: List<F64> = [100.0, 0.0, 2.0, 10.0, 13.0, 30.0, 34.0]
 
-// A cut's groups, with each item's value in place of its position.
-pub fn values(cut: GroupsWithStrays, items: [F64]) -> List<List<F64>> {
-  cut.members().map(group => group.map(item => items[item]))
+// A cut's members, with each item's value in place of its position.
+pub fn values(members: [List<Size>], items: [F64]) -> List<List<F64>> {
+  members.map(group => group.map(item => items[item]))
 }
 
 pub data Point { x: F64, y: F64 }
@@ -75,6 +89,10 @@ fn symmetric_table(count: Size, next_distance: fn() -> F64) -> List<List<F64>> {
 
 pub fn positions(count: Size) -> List<Size> { List<Size>.filled_by(count, at => at) }
 
+pub fn all_pairs(size: Size) -> List<(Size, Size)> {
+  positions(size).flat_map(a => positions(size).filter(b => a < b).map(b => (a, b)))
+}
+
 pub fn from_table(table: [List<F64>], linkage: Linkage) -> Tree {
   mergetrees.build(positions(table.size), linkage, (a, b) => table[a][b])
 }
@@ -85,4 +103,60 @@ pub type LeastSize = Int where 1 <= it <= 5
 // A tree of up to 16 items. Half of the seeds give one with many joins at equal heights.
 pub fn any_tree(seed: Int, count: Count, linkage: Linkage) -> Tree {
   from_table(arbitrary_table(seed, count, if seed % 2 == 0 { 4 } else { 1000 }), linkage)
+}
+
+// Expects a tree that's been flipped to have the original's heights, branches and cuts.
+pub fn expect_same_groups(tree: Tree, original: Tree) {
+  expect tree.leaves().sorted() == original.leaves().sorted()
+  expect tree.cut_at_largest_gap().labels == original.cut_at_largest_gap().labels
+  for at, join in original.joins {
+    expect tree.joins[at].height == join.height and tree.joins[at].size == join.size
+    expect tree.leaves_under(:join(at)).sorted() == original.leaves_under(:join(at)).sorted()
+    expect tree.cut_into(at + 1).labels == original.cut_into(at + 1).labels
+    expect tree.cut_at_height(join.height).labels == original.cut_at_height(join.height).labels
+    for least_size in 2..=3 {
+      cut = original.cut_at_height_with_strays(join.height, least_size)
+      expect tree.cut_at_height_with_strays(join.height, least_size).labels == cut.labels
+      if cut.count > 0 {
+        expect tree.cut_into_with_strays(cut.count, least_size).labels
+          == original.cut_into_with_strays(cut.count, least_size).labels
+      }
+    }
+  }
+}
+
+// Makes the first joins one at a time, on plain lists of items.
+pub fn plain_groups(tree: Tree, made: Size) -> List<List<Size>> {
+  var groups = positions(tree.size).map(item => List<Size>.filled(1, item))
+  for at in 0..made {
+    joined = tree.leaves_under(:join(at)).sorted()
+    groups.retain(group => not joined.has(group[0]))
+    groups.push(joined)
+  }
+
+  groups.sorted()
+}
+
+// Works out each item's score from its row of the table.
+pub fn scores_by_definition(cut: GroupsWithStrays, table: [List<F64>]) -> Scores {
+  groups = cut.members()
+  var of_items = List<F64>(), nearest_groups = List<Size>()
+  for item, label in cut.labels {
+    others = positions(cut.count).filter(group => label != group)
+    nearest = others.min_by(group => (mean_to(table[item], groups[group]), group))
+      else panic("there's no other group")
+    nearest_groups.push(nearest)
+
+    rest = label.map(group => groups[group].filter(other => other != item)) else []
+    (a, b) = (mean_to(table[item], rest), mean_to(table[item], groups[nearest]))
+    of_items.push(
+      if rest.is_empty() or (a == 0.0 and b == 0.0) { 0.0 } else { (b - a) / max(a, b) }
+    )
+  }
+
+  Scores { overall: of_items.sum() / F64(of_items.size), of_items, nearest_groups }
+}
+
+fn mean_to(row: [F64], members: [Size]) -> F64 {
+  members.sum(other => row[other]) / F64(members.size)
 }

@@ -2,11 +2,10 @@ import mergetrees { BadDistance, GroupsWithStrays, Linkage, Scores, TooFewGroups
 import sim
 import tasks
 import ./samples {
-  Count, Fractions, LeastSize, any_tree, apart, arbitrary_table, fractional_table, on_line,
-  pairs_and_outlier, positions,
+  Count, Fractions, LeastSize, Unmeasurable, all_pairs, any_tree, apart, arbitrary_table,
+  fractional_table, negative_from_2_to_10, on_line, pairs_and_outlier, positions,
+  scores_by_definition, two_pairs,
 }
-
-pub const two_pairs: List<F64> = [0.0, 2.0, 10.0, 14.0, 50.0]
 
 test "items score by their means, and a stray or a lone item scores 0, at any scale" {
   factor = each(1.0, 3e306, 5e-324)
@@ -52,12 +51,6 @@ test "scoring refuses too few groups before a bad distance" {
   cut = on_line(two_pairs).cut_into(1)
   expect cut.score(two_pairs, negative_from_2_to_10) fails TooFewGroups { count: 1 }
 }
-
-pub fn negative_from_2_to_10(a: F64, b: F64) -> F64 {
-  if a == 2.0 and b == 10.0 { -1.0 } else { apart(a, b) }
-}
-
-pub data Unmeasurable {}
 
 test "scoring fails as building does, whichever pair is at fault" {
   cut = on_line(pairs_and_outlier).cut_at_height_with_strays(3.0, 2)
@@ -111,36 +104,9 @@ test "any cut scores as defined, and each pair is measured once" (
   }
 }
 
-pub fn all_pairs(size: Size) -> List<(Size, Size)> {
-  positions(size).flat_map(a => positions(size).filter(b => a < b).map(b => (a, b)))
-}
-
 fn are_near(found: [F64], expected: [F64]) -> Bool {
   found.size == expected.size
     and positions(found.size).all(at => found[at].is_near(expected[at], 1e-14))
-}
-
-pub fn scores_by_definition(cut: GroupsWithStrays, table: [List<F64>]) -> Scores {
-  groups = cut.members()
-  var of_items = List<F64>(), nearest_groups = List<Size>()
-  for item, label in cut.labels {
-    others = positions(cut.count).filter(group => label != group)
-    nearest = others.min_by(group => (mean_to(table[item], groups[group]), group))
-      else panic("there's no other group")
-    nearest_groups.push(nearest)
-
-    rest = label.map(group => groups[group].filter(other => other != item)) else []
-    (a, b) = (mean_to(table[item], rest), mean_to(table[item], groups[nearest]))
-    of_items.push(
-      if rest.is_empty() or (a == 0.0 and b == 0.0) { 0.0 } else { (b - a) / max(a, b) }
-    )
-  }
-
-  Scores { overall: of_items.sum() / F64(of_items.size), of_items, nearest_groups }
-}
-
-fn mean_to(row: [F64], members: [Size]) -> F64 {
-  members.sum(other => row[other]) / F64(members.size)
 }
 
 expect "{TooFewGroups { count: 1 }}" == "a score needs at least 2 groups, but this cut has 1"

@@ -1,10 +1,11 @@
 import mergetrees { BadLeastSize, GroupsWithStrays, Linkage, TooManyGroups, Tree }
-import ./cutting { plain_groups }
-import ./samples { Count, LeastSize, any_tree, on_line, pairs_and_outlier, positions, values }
+import ./samples {
+  Count, LeastSize, any_tree, on_line, pairs_and_outlier, plain_groups, positions, values,
+}
 
 test "a cut by height sets the items of small groups aside" {
   cut = on_line(pairs_and_outlier).cut_at_height_with_strays(3.0, 2)
-  expect cut.count == 2 and values(cut, pairs_and_outlier) == [[0.0, 2.0], [10.0, 13.0]]
+  expect cut.count == 2 and values(cut.members(), pairs_and_outlier) == [[0.0, 2.0], [10.0, 13.0]]
   expect cut.labels == [none, 0, 0, 1, 1, none, none] and cut.strays() == [0, 5, 6]
 }
 
@@ -41,17 +42,19 @@ test "a cut by count only counts groups of the least size" {
   items = pairs_and_outlier
   tree = on_line(items)
   three = tree.cut_into_with_strays(3, 2)
-  expect values(three, items) == [[0.0, 2.0], [10.0, 13.0], [30.0, 34.0]] and three.strays() == [0]
+  expect values(three.members(), items) == [[0.0, 2.0], [10.0, 13.0], [30.0, 34.0]]
+    and three.strays() == [0]
   two = tree.cut_into_with_strays(2, 2)
-  expect values(two, items) == [[0.0, 2.0, 10.0, 13.0], [30.0, 34.0]] and two.strays() == [0]
+  expect values(two.members(), items) == [[0.0, 2.0, 10.0, 13.0], [30.0, 34.0]]
+    and two.strays() == [0]
   one = tree.cut_into_with_strays(1, 2)
-  expect values(one, items) == [items] and one.strays().is_empty()
+  expect values(one.members(), items) == [items] and one.strays().is_empty()
 }
 
 test "of the cuts with that many groups, the one with the most joins is taken" {
   items = [0.0, 1.0, 3.0, 7.0, 20.0, 22.0, 60.0, 63.0]
   cut = on_line(items).cut_into_with_strays(3, 2)
-  expect values(cut, items) == [[0.0, 1.0, 3.0, 7.0], [20.0, 22.0], [60.0, 63.0]]
+  expect values(cut.members(), items) == [[0.0, 1.0, 3.0, 7.0], [20.0, 22.0], [60.0, 63.0]]
   expect cut.strays().is_empty()
   lower = on_line(items).cut_at_height_with_strays(3.0, 2)
   expect lower.count == 3 and lower.strays() == [3]

@@ -3,10 +3,10 @@ import random
 import sim
 import tasks
 import ./samples {
-  Count, Fractions, LeastSize, Point, any_tree, apart, arbitrary_table, euclidean, fractional_table,
-  from_table, on_line, pairs_and_outlier, positions, values,
+  Count, Fractions, LeastSize, Point, Unmeasurable, all_pairs, any_tree, apart, arbitrary_table,
+  euclidean, fractional_table, from_table, negative_from_2_to_10, on_line, pairs_and_outlier,
+  positions, scores_by_definition, two_pairs, values,
 }
-import ./scoring { Unmeasurable, all_pairs, scores_by_definition, negative_from_2_to_10, two_pairs }
 
 fn summary(suggestions: [Suggestion]) -> Text {
   suggestions.map(each => "{each.count} ({each.score.to_fixed(6)})").join(", ")
@@ -20,8 +20,10 @@ test "the best cut comes first, at any scale, and whether or not the leaves are 
 
   suggestions = tree.suggest_cuts(items, 2, 10, apart)
   expect summary(suggestions) == "3 (0.662605), 2 (0.628831)"
-  expect values(suggestions[0].cut(), pairs_and_outlier) == [[0.0, 2.0], [10.0, 13.0], [30.0, 34.0]]
-  expect values(suggestions[1].cut(), pairs_and_outlier) == [[0.0, 2.0, 10.0, 13.0], [30.0, 34.0]]
+  expect values(suggestions[0].cut().members(), pairs_and_outlier)
+    == [[0.0, 2.0], [10.0, 13.0], [30.0, 34.0]]
+  expect values(suggestions[1].cut().members(), pairs_and_outlier)
+    == [[0.0, 2.0, 10.0, 13.0], [30.0, 34.0]]
   expect summary(tree.suggest_cuts(items, 1, each(10, Int.max_value()), apart))
     == "2 (0.675926), 4 (0.662605), 3 (0.628831), 5 (0.433175), 6 (0.221429), 7 (0.000000)"
   expect tree.suggest_cuts(items, 3, 10, apart).is_empty()
@@ -32,7 +34,8 @@ test "of two cuts with one count, the one with more joins is scored and suggeste
   items = [0.0, 1.0, 3.0, 7.0, 20.0, 22.0, 60.0, 63.0]
   suggestions = on_line(items).suggest_cuts(items, 2, 10, apart)
   expect summary(suggestions) == "3 (0.841972), 2 (0.811311)"
-  expect values(suggestions[0].cut(), items) == [[0.0, 1.0, 3.0, 7.0], [20.0, 22.0], [60.0, 63.0]]
+  expect values(suggestions[0].cut().members(), items)
+    == [[0.0, 1.0, 3.0, 7.0], [20.0, 22.0], [60.0, 63.0]]
   expect suggestions[0].cut().score(items, apart).overall.to_fixed(6) == "0.841972"
 }
 
