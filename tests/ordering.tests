@@ -2,8 +2,8 @@ import math
 import mergetrees { BadDistance, Linkage, Node, Overflow, Tree }
 import random
 import ./samples {
-  Count, Fractions, apart, arbitrary_table, expect_same_groups, fractional_table, from_table,
-  interleaved_pairs, island_table, on_line, positions,
+  Count, Fractions, apart, arbitrary_table, expect_same_groups, flipped_at_random, fractional_table,
+  from_table, interleaved_pairs, island_table, on_line, positions,
 }
 
 type Few = Int where 0 <= it <= 9
@@ -199,15 +199,6 @@ test "an overflow in an order that isn't chosen does no harm" {
 
 fn ordered(take tree: Tree, table: [List<F64>]) -> Tree {
   tree.order_leaves(positions(table.size), (a, b) => table[a][b])
-  tree
-}
-
-fn flipped_at_random(take tree: Tree, seed: Int) -> Tree {
-  var rng = random.new(seed)
-  for at in 0..tree.joins.size {
-    if rng.below(2) == 1 { tree.flip(at) }
-  }
-
   tree
 }
 

@@ -5,8 +5,9 @@ import random
 import sim
 import tasks
 import ./samples {
-  Fractions, LeastSize, Point, Unmeasurable, apart, arbitrary_table, euclidean, fractional_table,
-  from_table, grid_points, negative_from_2_to_10, on_line, positions, two_pairs, values,
+  Fractions, LeastSize, Point, Unmeasurable, apart, arbitrary_table, euclidean, flipped_at_random,
+  fractional_table, from_table, grid_points, negative_from_2_to_10, on_line, positions, two_pairs,
+  values,
 }
 
 fn placed(items: [F64], count: Int, least_size: Int = 2) -> Groups {
@@ -248,10 +249,7 @@ test "however the means round, placed cuts nest and flips change none" (
 ) {
   table = fractional_table(seed, size, kind)
   tree = from_table(each(table, whole_table(seed | 1, size)), linkage)
-  var flipped = copy tree
-  for at in 0..tree.joins.size {
-    if (seed >> at) % 2 == 0 { flipped.flip(at) }
-  }
+  flipped = flipped_at_random(tree, seed)
 
   items = positions(size)
   var coarser = List<Size>.filled(size, 0)

@@ -105,6 +105,18 @@ pub fn any_tree(seed: Int, count: Count, linkage: Linkage) -> Tree {
   from_table(arbitrary_table(seed, count, if seed % 2 == 0 { 4 } else { 1000 }), linkage)
 }
 
+// Flips each join up to three times, in any order. Every order of the leaves is as likely.
+pub fn flipped_at_random(take tree: Tree, seed: Int) -> Tree {
+  var rng = random.new(seed)
+  once = positions(tree.joins.size).filter(_ => rng.below(2) == 1)
+  twice = positions(tree.joins.size).filter(_ => rng.below(2) == 1)
+  var flips = once + twice + twice
+  rng.shuffle(edit flips)
+  for at in flips { tree.flip(at) }
+
+  tree
+}
+
 // Expects a tree that's been flipped to have the original's heights, branches and cuts.
 pub fn expect_same_groups(tree: Tree, original: Tree) {
   expect tree.leaves().sorted() == original.leaves().sorted()

@@ -4,8 +4,8 @@ import sim
 import tasks
 import ./samples {
   Count, Fractions, LeastSize, Point, Unmeasurable, all_pairs, any_tree, apart, arbitrary_table,
-  euclidean, fractional_table, from_table, negative_from_2_to_10, on_line, pairs_and_outlier,
-  positions, scores_by_definition, two_pairs, values,
+  euclidean, flipped_at_random, fractional_table, from_table, negative_from_2_to_10, on_line,
+  pairs_and_outlier, positions, scores_by_definition, two_pairs, values,
 }
 
 fn summary(suggestions: [Suggestion]) -> Text {
@@ -152,14 +152,11 @@ test "flips change no suggestion or score, even in its last digit" (
   size: Count,
   linkage: Linkage,
   least_size: LeastSize,
-  picks: List<u8>,
+  flip_seed: Int,
 ) {
   table = fractional_table(seed, size, :small)
   original = from_table(table, linkage)
-  var flipped = copy original
-  if size >= 2 {
-    for pick in picks { flipped.flip(Int(pick) % flipped.joins.size) }
-  }
+  flipped = flipped_at_random(original, flip_seed)
 
   items = positions(size)
   before = original.suggest_cuts(items, least_size, size, (a, b) => table[a][b])
