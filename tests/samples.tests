@@ -1,7 +1,9 @@
 // The inputs, helpers and slow models that several test files share. Those files import this one,
 // and never each other.
 
-import mergetrees { GroupsWithStrays, Linkage, Scores, Tree }
+import mergetrees {
+  BadDistance, BadLeastSize, GroupsWithStrays, Linkage, Scores, TooFewGroups, Tree,
+}
 import random
 
 pub fn apart(a: F64, b: F64) -> F64 { (a - b).abs() }
@@ -115,6 +117,27 @@ pub fn flipped_at_random(take tree: Tree, seed: Int) -> Tree {
   for at in flips { tree.flip(at) }
 
   tree
+}
+
+// Distances that are all 1 but for one pair's, which is `bad`, or fails if that's none.
+pub data FaultyPair { first: Size, second: Size, bad: F64? }
+
+pub fn FaultyPair.distance(self, a: Size, b: Size) -> F64 fails Unmeasurable {
+  if (a, b) != (@first, @second) { return 1.0 }
+  @bad else fail Unmeasurable {}
+}
+
+// Puts each pair of this many items at fault in turn. Expects the call to name the pair if its
+// distance is bad, and to pass on the distance function's own failure.
+pub fn expect_fails_at_any_pair(
+  size: Size,
+  call: fn(FaultyPair) fails Unmeasurable | BadDistance | BadLeastSize | TooFewGroups,
+) {
+  bad = each(-1.0, F64.infinity(), F64.nan())
+  for (first, second) in all_pairs(size) {
+    expect call(FaultyPair { first, second, bad }) fails BadDistance { first, second, .. }
+    expect call(FaultyPair { first, second, bad: none }) fails Unmeasurable {}
+  }
 }
 
 // Expects a tree that's been flipped to have the original's heights, branches and cuts.

@@ -2,9 +2,9 @@ import mergetrees { BadDistance, GroupsWithStrays, Linkage, Scores, TooFewGroups
 import sim
 import tasks
 import ./samples {
-  Count, Fractions, LeastSize, Unmeasurable, all_pairs, any_tree, apart, arbitrary_table,
-  fractional_table, negative_from_2_to_10, on_line, pairs_and_outlier, positions,
-  scores_by_definition, two_pairs,
+  Count, Fractions, LeastSize, all_pairs, any_tree, apart, arbitrary_table,
+  expect_fails_at_any_pair, fractional_table, negative_from_2_to_10, on_line, pairs_and_outlier,
+  positions, scores_by_definition, two_pairs,
 }
 
 test "items score by their means, and a stray or a lone item scores 0, at any scale" {
@@ -54,20 +54,9 @@ test "scoring refuses too few groups before a bad distance" {
 
 test "scoring fails as building does, whichever pair is at fault" {
   cut = on_line(pairs_and_outlier).cut_at_height_with_strays(3.0, 2)
-  bad = each(-1.0, F64.infinity(), F64.nan())
-  for (first, second) in all_pairs(7) {
-    expect cut.score(positions(7), (a, b) => if (a, b) == (first, second) {
-      bad
-    } else {
-      1.0
-    }) fails BadDistance { first, second, .. }
-
-    expect cut.score(positions(7), (a, b) => if (a, b) == (first, second) {
-      fail Unmeasurable {}
-    } else {
-      1.0
-    }) fails Unmeasurable {}
-  }
+  expect_fails_at_any_pair(7, faulty => {
+    _ = cut.score(positions(7), (a, b) => faulty.distance(a, b))
+  })
 }
 
 test "the wrong number of items is a bug" {

@@ -3,9 +3,9 @@ import random
 import sim
 import tasks
 import ./samples {
-  Count, Fractions, LeastSize, Point, Unmeasurable, all_pairs, any_tree, apart, arbitrary_table,
-  euclidean, flipped_at_random, fractional_table, from_table, negative_from_2_to_10, on_line,
-  pairs_and_outlier, positions, scores_by_definition, two_pairs, values,
+  Count, Fractions, LeastSize, Point, all_pairs, any_tree, apart, arbitrary_table, euclidean,
+  expect_fails_at_any_pair, flipped_at_random, fractional_table, from_table, negative_from_2_to_10,
+  on_line, pairs_and_outlier, positions, scores_by_definition, two_pairs, values,
 }
 
 fn summary(suggestions: [Suggestion]) -> Text {
@@ -90,20 +90,10 @@ test "suggesting refuses a bad least size before a bad distance" {
 
 test "suggesting fails as building does, whichever pair is at fault" {
   tree = on_line(pairs_and_outlier)
-  (least_size, bad) = (each(1, 2, 3), each(-1.0, F64.infinity(), F64.nan()))
-  for (first, second) in all_pairs(7) {
-    expect tree.suggest_cuts(positions(7), least_size, 5, (a, b) => if (a, b) == (first, second) {
-      bad
-    } else {
-      1.0
-    }) fails BadDistance { first, second, .. }
-
-    expect tree.suggest_cuts(positions(7), least_size, 5, (a, b) => if (a, b) == (first, second) {
-      fail Unmeasurable {}
-    } else {
-      1.0
-    }) fails Unmeasurable {}
-  }
+  least_size = each(1, 2, 3)
+  expect_fails_at_any_pair(7, faulty => {
+    _ = tree.suggest_cuts(positions(7), least_size, 5, (a, b) => faulty.distance(a, b))
+  })
 }
 
 test "suggesting for the wrong number of items is a bug" {
