@@ -1,7 +1,7 @@
 import mergetrees { BadDistance, Join, Linkage, Overflow, Tree }
 import ./samples {
-  Count, Fractions, Point, arbitrary_table, euclidean, fractional_table, from_table, grid_points,
-  interleaved_pairs, on_line, positions,
+  Count, Fractions, Point, arbitrary_table, cosine, euclidean, fractional_table, from_table,
+  grid_points, interleaved_pairs, on_line, positions,
 }
 
 test "a tree records each join's branches, height and size" {
@@ -35,6 +35,19 @@ test "a tree only has its own nodes" {
 test "distances that can't be used are refused" {
   expect on_line([1.0, 2.0, F64.nan()]) fails BadDistance { first: 0, second: 2, .. }
   expect on_line([0.0, 0.0, 1.7e308, 1.7e308], :ward) fails Overflow {}
+}
+
+test "a cosine distance just below 0 is refused, unless the caller rounds it up" {
+  rows: List<List<F64>> = [[1.0, 1.0, 1.0], [1.0, 1.0, 1.0]]
+  expect 1.0 - cosine(rows[0], rows[1]) == -F64.epsilon()
+  expect mergetrees.build(rows, :complete, (a, b) => 1.0 - cosine(a, b)) fails BadDistance {
+    first: 0,
+    second: 1,
+    ..,
+  }
+
+  tree = mergetrees.build(rows, :complete, (a, b) => max(1.0 - cosine(a, b), 0.0))
+  expect tree.height(:join(0)) == 0.0
 }
 
 test "a distance of any size is accepted, and only Ward linkage can overflow" {

@@ -1,4 +1,4 @@
-import mergetrees { Gap, Groups, Linkage, Tree }
+import mergetrees { Groups, Linkage, Tree }
 import ./samples { Count, any_tree, apart, interleaved_pairs, on_line, plain_groups, positions }
 
 fn sample() -> Tree { on_line(interleaved_pairs) }
@@ -79,47 +79,6 @@ test "a finer cut only splits a coarser one's groups" (seed: Int, size: Count, l
   for coarse in cuts {
     expect cuts.all(fine => fine.count < coarse.count or only_splits(fine, coarse))
   }
-}
-
-test "the largest gap finds groups that stand apart" {
-  tree = on_line([0.0, 1.0, 50.0, 52.0, 2.0, 100.0], :average)
-  expect tree.largest_gap() == Gap { below: 2.0, above: 49.0, group_count: 3 }
-  expect tree.cut_at_largest_gap().members() == [[0, 1, 4], [2, 3], [5]]
-}
-
-test "of equal gaps, the one with fewer groups wins" {
-  // Each item is as far from all the earlier ones as its own value, so the joins are at 1, 2 and 3.
-  tree = mergetrees.build([0.0, 1.0, 2.0, 3.0], :complete, (_, later) => later)
-  expect tree.largest_gap() == Gap { below: 2.0, above: 3.0, group_count: 2 }
-}
-
-test "with no gap, all the items are one group" {
-  size = each(0..5)
-  tree = mergetrees.build(positions(size), each(Linkage.all), (_, _) => 0.7)
-  expect tree.largest_gap() is none and tree.cut_at_largest_gap().count == min(size, 1)
-}
-
-test "the widest gap that starts above 0 is cut, or else the only gap" (
-  seed: Int,
-  size: Count,
-  linkage: Linkage,
-) {
-  tree = any_tree(seed, size, linkage)
-  var heights = tree.joins.map(join => join.height).sorted()
-  heights.dedup()
-  expect (tree.largest_gap() is none) == (heights.size < 2)
-  gap = tree.largest_gap() else return
-  expect heights.find(gap.above) == heights.find(gap.below).map(at => at + 1)
-  expect gap.below > 0.0 or heights.size == 2
-  heights.retain(height => height > 0.0)
-  for at in 1..heights.size {
-    width = heights[at] - heights[at - 1]
-    expect width <= gap.above - gap.below
-    expect heights[at] <= gap.above or width < gap.above - gap.below
-  }
-
-  expect tree.cut_at_largest_gap().labels == tree.cut_at_height(gap.below).labels
-  expect tree.cut_at_largest_gap().count == gap.group_count
 }
 
 fn only_splits(fine: Groups, coarse: Groups) -> Bool {

@@ -36,6 +36,10 @@ pub data Point { x: F64, y: F64 }
 
 pub fn euclidean(a: Point, b: Point) -> F64 { (a.x - b.x).hypot(a.y - b.y) }
 
+pub fn cosine(a: [F64], b: [F64]) -> F64 { dot(a, b) / (dot(a, a).sqrt() * dot(b, b).sqrt()) }
+
+fn dot(a: [F64], b: [F64]) -> F64 { positions(a.size).sum(at => a[at] * b[at]) }
+
 // Points on a grid. A narrow grid gives many ties and repeats.
 pub fn grid_points(seed: Int, count: Size, width: Size) -> List<Point> {
   var rng = random.new(seed)

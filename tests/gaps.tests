@@ -1,8 +1,56 @@
-// What repeated rows do to the largest gap, and to the cosine distance.
+// The largest gap, and the cut there.
 
-import mergetrees { BadDistance, Gap, Linkage, Tree }
+import mergetrees { Gap, Linkage, Tree }
 import random
-import ./samples { Fractions, Point, euclidean, fractional_table, from_table, on_line, positions }
+import ./samples {
+  Count, Fractions, Point, any_tree, cosine, euclidean, fractional_table, from_table, on_line,
+  positions,
+}
+
+// Builds a tree with these rising heights, by putting each item that far from all the earlier ones.
+fn joined_at(heights: [F64]) -> Tree {
+  mergetrees.build([0.0] + heights, :complete, (_, later) => later)
+}
+
+test "the largest gap finds groups that stand apart" {
+  tree = on_line([0.0, 1.0, 50.0, 52.0, 2.0, 100.0], :average)
+  expect tree.largest_gap() == Gap { below: 2.0, above: 49.0, group_count: 3 }
+  expect tree.cut_at_largest_gap().members() == [[0, 1, 4], [2, 3], [5]]
+}
+
+test "of equal gaps, the one with fewer groups wins" {
+  tree = joined_at([1.0, 2.0, 3.0])
+  expect tree.largest_gap() == Gap { below: 2.0, above: 3.0, group_count: 2 }
+}
+
+test "with no gap, all the items are one group" {
+  size = each(0..5)
+  tree = mergetrees.build(positions(size), each(Linkage.all), (_, _) => 0.7)
+  expect tree.largest_gap() is none and tree.cut_at_largest_gap().count == min(size, 1)
+}
+
+test "the widest gap that starts above 0 is cut, or else the only gap" (
+  seed: Int,
+  size: Count,
+  linkage: Linkage,
+) {
+  tree = any_tree(seed, size, linkage)
+  var heights = tree.joins.map(join => join.height).sorted()
+  heights.dedup()
+  expect (tree.largest_gap() is none) == (heights.size < 2)
+  gap = tree.largest_gap() else return
+  expect heights.find(gap.above) == heights.find(gap.below).map(at => at + 1)
+  expect gap.below > 0.0 or heights.size == 2
+  heights.retain(height => height > 0.0)
+  for at in 1..heights.size {
+    width = heights[at] - heights[at - 1]
+    expect width <= gap.above - gap.below
+    expect heights[at] <= gap.above or width < gap.above - gap.below
+  }
+
+  expect tree.cut_at_largest_gap().labels == tree.cut_at_height(gap.below).labels
+  expect tree.cut_at_largest_gap().count == gap.group_count
+}
 
 // Its corners are two pairs, one on each short side.
 const rectangle: List<Point> = [
@@ -44,9 +92,7 @@ test "a narrower gap beats the step up from 0, and a cut at 0 has just the copie
 test "a gap of any width beats it, even the narrowest that there is" {
   below = each(5e-324, 1.0, 1e300)
   above = below.nextafter(F64.infinity())
-
-  // Each item is as far from all the earlier ones as its own value.
-  tree = mergetrees.build([0.0, 0.0, below, above], :complete, (_, later) => later)
+  tree = joined_at([0.0, below, above])
   expect tree.largest_gap() == Gap { below, above, group_count: 2 }
 }
 
@@ -107,23 +153,6 @@ test "wherever rows repeat, the largest gap joins more than the copies" (
       .members()
       .all(group => group.all(at => labels[rows[at]] == labels[rows[group[0]]]))
   }
-}
-
-fn cosine(a: [F64], b: [F64]) -> F64 { dot(a, b) / (dot(a, a).sqrt() * dot(b, b).sqrt()) }
-
-fn dot(a: [F64], b: [F64]) -> F64 { positions(a.size).sum(at => a[at] * b[at]) }
-
-test "a cosine distance just below 0 is refused, unless the caller rounds it up" {
-  rows: List<List<F64>> = [[1.0, 1.0, 1.0], [1.0, 1.0, 1.0]]
-  expect 1.0 - cosine(rows[0], rows[1]) == -F64.epsilon()
-  expect mergetrees.build(rows, :complete, (a, b) => 1.0 - cosine(a, b)) fails BadDistance {
-    first: 0,
-    second: 1,
-    ..,
-  }
-
-  tree = mergetrees.build(rows, :complete, (a, b) => max(1.0 - cosine(a, b), 0.0))
-  expect tree.height(:join(0)) == 0.0
 }
 
 test "one just above 0 ruins the largest gap, unless the caller returns 0 for equal rows" {
