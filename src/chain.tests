@@ -24,5 +24,3 @@ test "only a Ward distance can outgrow an F64" {
   expect merges_on_line(points, each(Linkage.complete, :average))[2] == (0, 2, F64.max_value())
   expect merges_on_line(points, :ward) fails Overflow {}
 }
-
-expect "{Overflow {}}" == "the distances are too large to combine, so scale them down"

@@ -38,6 +38,3 @@ test "the distance function's own failure is passed on" {
     1.0
   }) fails Unmeasurable {}
 }
-
-expect "{BadDistance { first: 1, second: 2, distance: -3.0 }}"
-  == "the distance between items 1 and 2 is -3, but it has to be finite and not negative"

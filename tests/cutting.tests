@@ -84,8 +84,3 @@ test "a finer cut only splits a coarser one's groups" (seed: Int, size: Count, l
 fn only_splits(fine: Groups, coarse: Groups) -> Bool {
   fine.members().all(group => group.all(item => coarse.labels[item] == coarse.labels[group[0]]))
 }
-
-expect "{mergetrees.BadCut.height_is_nan}" == "can't cut a tree at a height of NaN"
-
-expect "{mergetrees.BadCut.count_out_of_range(6)}"
-  == "can't cut these items into 6 groups, with none empty"

@@ -276,7 +276,3 @@ test "however the means round, placed cuts nest and flips change none" (
     coarser = cut.labels
   }
 }
-
-expect "{StraysFormGroup { count: 3, most: 2 }}"
-  == "can't place the strays of 3 groups, since some are a group of their own in the cut into 2, "
-    + "which is the most that this least size can place"

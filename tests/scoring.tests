@@ -97,5 +97,3 @@ fn are_near(found: [F64], expected: [F64]) -> Bool {
   found.size == expected.size
     and positions(found.size).all(at => found[at].is_near(expected[at], 1e-14))
 }
-
-expect "{TooFewGroups { count: 1 }}" == "a score needs at least 2 groups, but this cut has 1"

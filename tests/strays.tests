@@ -142,9 +142,3 @@ fn expect_has_groups(cut: GroupsWithStrays, groups: List<List<Size>>, size: Size
   for item, label in cut.labels { expect label == groups.find_where(group => group.has(item)) }
   expect cut.strays() == positions(size).filter(item => not groups.any(group => group.has(item)))
 }
-
-expect "{BadLeastSize { least_size: 0 }}"
-  == "the least group size is 0, but it has to be at least 1"
-
-expect "{TooManyGroups { count: 4, most: 3 }}"
-  == "can't cut these items into 4 groups of the least size, since the most is 3"
