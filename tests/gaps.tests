@@ -62,7 +62,7 @@ const rectangle: List<Point> = [
 
 fn gap_of(tree: Tree) -> Gap { tree.largest_gap() else panic("the tree has no gap") }
 
-test "a repeated point leaves two pairs as two groups" {
+test "the largest gap finds two pairs when one point repeats" {
   (linkage, below, above) = each(
     (Linkage.complete, "10.000000", "18.027756"),
     (Linkage.average, "10.000000", "16.513878"),
@@ -75,7 +75,7 @@ test "a repeated point leaves two pairs as two groups" {
   expect gap.below.to_fixed(6) == below and gap.above.to_fixed(6) == above and gap.group_count == 2
 }
 
-test "so does repeating every point, however the leaves are ordered" {
+test "the largest gap finds two pairs when every point repeats, however the leaves are ordered" {
   points = rectangle + rectangle
   var tree = mergetrees.build(points, each(Linkage.all), euclidean)
   if each(false, true) { tree.order_leaves(points, euclidean) }
@@ -89,7 +89,7 @@ test "a narrower gap beats the step up from 0, and a cut at 0 has just the copie
   expect tree.cut_at_height(0.0).labels == [0, 0, 1, 1, 2, 2]
 }
 
-test "a gap of any width beats it, even the narrowest that there is" {
+test "even the narrowest gap that there is beats the step up from 0" {
   below = each(5e-324, 1.0, 1e300)
   above = below.nextafter(F64.infinity())
   tree = joined_at([0.0, below, above])
@@ -155,7 +155,7 @@ test "wherever rows repeat, the largest gap joins more than the copies" (
   }
 }
 
-test "one just above 0 ruins the largest gap, unless the caller returns 0 for equal rows" {
+test "a cosine distance just above 0 ruins the largest gap, unless equal rows are given 0" {
   rows: List<List<F64>> = [[1.0, 1.0, 0.0], [1.0, 1.0, 0.0], [1.0, -1.0, 0.0], [-1.0, 0.0, 1.0]]
   rounded = mergetrees.build(rows, :complete, (a, b) => max(1.0 - cosine(a, b), 0.0))
   expect rounded.cut_at_largest_gap().labels == [0, 0, 1, 2]

@@ -51,7 +51,7 @@ test "a refusal says 1 group, and 2 groups" {
     == "can't cut these items into 2 groups of the least size, since the most is 1"
 }
 
-test "so does the refusal to cut no items into 1 group" {
+test "the refusal to cut an empty tree into 1 says 1 group" {
   _ = on_line([]).cut_into(1) catch e {
     expect "{e}" == "can't cut these items into 1 group, with none empty"
     return

@@ -17,7 +17,11 @@ test "points on a line come out in order" {
   expect ordered.is_sorted() or ordered.reversed().is_sorted()
 }
 
-test "no choice of flips is cheaper" (seed: Int, size: Few, linkage: Linkage) {
+test "no choice of flips is cheaper than the order that's found" (
+  seed: Int,
+  size: Few,
+  linkage: Linkage,
+) {
   // The tree is ordered by the distances that built it, or by unrelated ones.
   table = arbitrary_table(seed, size, each(3, 1000))
   original = from_table(each(table, arbitrary_table(seed ^ 1, size, 50)), linkage)
@@ -34,7 +38,7 @@ test "a tree of several batches is as cheap as a plain search finds" {
   expect cost(table, ordered(original, table).leaves()) == cheapest
 }
 
-test "no choice of flips is cheaper by more than rounding" (
+test "with fractions, no flips beat the order that's found by more than rounding" (
   seed: Int,
   size: Few,
   linkage: Linkage,
@@ -48,7 +52,7 @@ test "no choice of flips is cheaper by more than rounding" (
   expect_as_cheap(tree, table, all_orders(original, root).map(order => cost(table, order)))
 }
 
-test "a tree of several batches is as cheap with distances that aren't whole numbers" {
+test "with fractions, a tree of several batches is as cheap as a plain search finds" {
   table = fractional_table(3, 70, each(Fractions.all))
   original = flipped_at_random(from_table(table, :ward), 3)
   costs = cheapest_orders(original, :join(68), table).values()
@@ -163,7 +167,7 @@ test "one item that's far away doesn't keep the others out of order" {
   expect tree.leaves().map(item => points[item]) == [0.0, 4.0, 24.0, 1e20]
 }
 
-test "a failure leaves the tree as it was" {
+test "ordering refuses a bad distance, and leaves the tree as it was" {
   points = interleaved_pairs
   var tree = on_line(points)
   expect tree.order_leaves(points, (a, b) => a - b) fails BadDistance { first: 0, second: 2, .. }

@@ -155,7 +155,7 @@ test "a refused count's strays can take their nearest groups, which needn't nest
 // It takes more items than `any_tree` has for a stray to meet several splits.
 type ItemCount = Int where 0 <= it <= 40
 
-test "on skewed amounts, that way works for every count, refused or not" (
+test "on skewed amounts, scoring gives each stray its nearest group, for every count" (
   seed: Int,
   size: ItemCount,
   linkage: Linkage,

@@ -42,7 +42,7 @@ test "a cut with fewer than two groups has no score" {
   expect on_line([]).cut_into(0).score(items[..0], apart) fails TooFewGroups { count: 0 }
 }
 
-test "a bad distance between two items is refused" {
+test "scoring refuses a bad distance between two items" {
   cut = on_line(two_pairs).cut_into_with_strays(2, 2)
   expect cut.score(two_pairs, negative_from_2_to_10) fails BadDistance { first: 1, second: 2, .. }
 }
@@ -59,7 +59,7 @@ test "scoring fails as building does, whichever pair is at fault" {
   })
 }
 
-test "the wrong number of items is a bug" {
+test "scoring the wrong number of items is a bug" {
   items = pairs_and_outlier[..each(4, 6)]
   tree = on_line(two_pairs)
   sim.allow_panics(2)

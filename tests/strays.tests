@@ -51,7 +51,7 @@ test "a cut by count only counts groups of the least size" {
   expect values(one.members(), items) == [items] and one.strays().is_empty()
 }
 
-test "of the cuts with that many groups, the one with the most joins is taken" {
+test "of the cuts with one count of groups, the one with the most joins is taken" {
   items = [0.0, 1.0, 3.0, 7.0, 20.0, 22.0, 60.0, 63.0]
   cut = on_line(items).cut_into_with_strays(3, 2)
   expect values(cut.members(), items) == [[0.0, 1.0, 3.0, 7.0], [20.0, 22.0], [60.0, 63.0]]

@@ -71,7 +71,7 @@ test "there may be nothing to suggest" {
   expect on_line(few).suggest_cuts(few, 1, 5, apart).is_empty()
 }
 
-test "a least size below 1 or a bad distance is refused" {
+test "suggesting refuses a least size below 1 or a bad distance" {
   tree = on_line(two_pairs)
   expect tree.suggest_cuts(two_pairs, 0, each(1, 5), apart) fails BadLeastSize { least_size: 0 }
   expect tree.suggest_cuts(two_pairs, 2, 5, negative_from_2_to_10) fails BadDistance {
@@ -114,7 +114,7 @@ test "each count is suggested with its cut's score, by any distances" (
   expect_as_defined(any_tree(seed, size, linkage), table, least_size, greatest_count)
 }
 
-test "so it is where many strays join between one count and the next" {
+test "a suggestion has its cut's score where many strays join between one count and the next" {
   table = arbitrary_table(each(1, 2), 60, 1000)
   expect_as_defined(from_table(table, each(Linkage.all)), table, each(1, 2, 3, 5), 60)
 }
