@@ -56,7 +56,15 @@ pub fn Tree.cut_at_height(self, height: F64) -> Groups fails BadCut {
   }
 
   if height.is_nan() { fail :height_is_nan }
-  @groups_after(@joins.partition_point(join => join.height <= height))
+  @groups_after(@made_by_height(height))
+}
+
+// Returns the number of joins that are at or below this height.
+fn Tree.made_by_height(self, height: F64) -> Size {
+  claim result <= @joins.size
+  claim every at, join in @joins { (at < result) == (join.height <= height) }
+
+  @joins.partition_point(join => join.height <= height)
 }
 
 // Returns exactly `count` groups, which can be from 1 to the number of items, or 0 if there are

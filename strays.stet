@@ -87,10 +87,8 @@ pub fn Tree.cut_at_height_with_strays(self, height: F64, least_size: Int) -> Gro
   }
 
   if least_size < 1 { fail BadLeastSize { least_size } }
-  groups = @cut_at_height(height)
-  cut = groups.set_strays_aside(least_size)
-  proof keeps_large_groups(self, groups, cut)
-  cut
+  if height.is_nan() { fail BadCut.height_is_nan }
+  @groups_with_strays_after(@made_by_height(height), least_size)
 }
 
 // Returns exactly `count` groups that have at least `least_size` items each. Of the cuts that have
@@ -115,8 +113,15 @@ pub fn Tree.cut_into_with_strays(self, count: Int, least_size: Int) -> GroupsWit
 
   counts = @group_counts(least_size)
   proof no_count_is_skipped(self, counts, least_size, count)
-  made = counts.find_last_where(each => each == count)
-    else fail TooManyGroups { count, most: most_of(counts) }
+  made = last_cut_with(counts, count) else fail TooManyGroups { count, most: most_of(counts) }
+  @groups_with_strays_after(made, least_size)
+}
+
+// Returns the groups that the first `made` joins make, less any below the least size.
+fn Tree.groups_with_strays_after(self, made: Size, least_size: Int) -> GroupsWithStrays {
+  proved require made <= @joins.size and least_size >= 1
+
+  claim result.least_size == least_size and @is_cut_after(made, result)
 
   groups = @groups_after(made)
   cut = groups.set_strays_aside(least_size)
@@ -146,7 +151,8 @@ fn Tree.group_counts(self, least_size: Int) -> List<Size> {
   counts
 }
 
-// Returns the most joins that give this many groups, or none if no number of them does.
+// Chooses the cut for a count, both in cutting and in suggesting. Returns the most joins that give
+// this many groups, or none if no number of them does.
 fn last_cut_with(counts: [Size], count: Int) -> Size? {
   counts.find_last_where(each => each == count)
 }
