@@ -93,30 +93,65 @@ pub fn Tree.suggest_cuts<T: Any, E>(
   }
 
   if least_size < 1 { fail BadLeastSize { least_size } }
+  candidates = @candidates(least_size, greatest_count)
+  scores = sweep.score_cuts(self, candidates.map(each => each.made), least_size, items, distance)
+  best_first(@suggestions(candidates, scores, least_size))
+}
+
+// A cut that's yet to be scored. It makes the first `made` joins, and has `count` groups.
+data Candidate { count: Size, made: Size }
+
+// Chooses a cut for each count that can be suggested, from the most groups down to 2. A lower count
+// takes more joins, so each makes more than the one before, as the sweep needs.
+fn Tree.candidates(self, least_size: Int, greatest_count: Int) -> List<Candidate> {
+  claim every count: Int {
+    result.any(each => each.count == count)
+      == (2 <= count <= greatest_count and @has_cut(count, least_size))
+  }
+
+  claim every at, each in result { each.count == result.size + 1 - at }
+  claim every each in result { @is_last_cut(each.made, each.count, least_size) }
+
   counts = @group_counts(least_size)
-
-  // The last cut with more groups comes before the last one with fewer, so these are ascending.
   most = min(greatest_count, most_of(counts))
-  var made = List<Size>()
+  var candidates = List<Candidate>()
   for count in reverse 2..most + 1 {
-    invariant every at, joins in made { joins < counts.size and counts[joins] == most - at }
+    invariant every at, each in candidates {
+      each.count == most - at and @is_last_cut(each.made, each.count, least_size)
+    }
 
-    made.push(last_cut_with(counts, count) else panic("a join changes the count by at most 1"))
+    made = last_cut_with(counts, count) else panic("a join changes the count by at most 1")
+    candidates.push(Candidate { count, made })
+  }
+
+  prove every count in 2..most + 1 { candidates[most - count].count == count }
+  candidates
+}
+
+// Pairs each candidate with its score.
+fn Tree.suggestions(
+  self,
+  candidates: [Candidate],
+  scores: [F64],
+  least_size: Int,
+) -> List<Suggestion> {
+  proved require least_size >= 1
+  proved require every each in candidates { each.count >= 2 and @has_cut(each.count, least_size) }
+  proved require scores.size == candidates.size and every score in scores { is_score(score) }
+
+  claim result.size == candidates.size and every at, each in result {
+    each.count == candidates[at].count
+      and each.least_size == least_size
+      and identical(each.tree, Frozen.of(self))
   }
 
   tree = Frozen.of(self)
-  var suggestions = List<Suggestion>()
-  for at, score in sweep.score_cuts(self, made, least_size, items, distance) {
-    invariant suggestions.size == at
-    invariant every place, each in suggestions {
-      each.count == most - place and each.least_size == least_size and identical(each.tree, tree)
-    }
-
-    suggestions.push(Suggestion { count: counts[made[at]], score, tree, least_size })
-  }
-
-  prove every count in 2..most + 1 { suggestions[most - count].count == count }
-  best_first(suggestions)
+  List.filled_by(candidates.size, at => Suggestion {
+    count: candidates[at].count,
+    score: scores[at],
+    tree,
+    least_size,
+  })
 }
 
 fn best_first(suggestions: [Suggestion]) -> List<Suggestion> {

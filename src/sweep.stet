@@ -28,25 +28,25 @@ type Sweep {
   overall: List<MeanScore>,
 }
 
-// Returns the score of each cut. `made` has the number of joins that each makes, in ascending
-// order. Every cut has to have two or more groups of the least size.
+// Returns the score of each cut. `join_counts` has the number of joins that each makes, in
+// ascending order. Every cut has to have two or more groups of the least size.
 pub fn score_cuts<T: Any, E>(
   tree: Tree,
-  made: [Size],
+  join_counts: [Size],
   least_size: Int,
   items: [T],
   distance: fn(T, T) -> F64 fails E,
 ) -> List<F64> fails E | BadDistance {
   claim if succeeds {
-    result.size == made.size and every score in result { is_score(score) }
+    result.size == join_counts.size and every score in result { is_score(score) }
   }
 
-  branches = in_sweep_order(tree, made)
+  branches = in_sweep_order(tree, join_counts)
   var sweep = Sweep {
     least_size,
     unjoined: [],
     nearest: List.filled(tree.size, Staircase.new(0)),
-    overall: List.filled(made.size, MeanScore.new()),
+    overall: List.filled(join_counts.size, MeanScore.new()),
   }
 
   var leaves = List<Size>()
@@ -150,13 +150,13 @@ fn Branch.is_ever_a_group(self, least_size: Int) -> Bool {
 
 // Lists each branch after those beneath it. A join's larger branch comes first, so that only about
 // log n are ever unjoined. Left and right play no part, so flips don't change how any sum rounds.
-fn in_sweep_order(tree: Tree, made: [Size]) -> List<Branch> {
+fn in_sweep_order(tree: Tree, join_counts: [Size]) -> List<Branch> {
   root = tree.root() else return []
-  var branches = List<Branch>(), pending: List<(Node, Size)> = [(root, made.size)]
+  var branches = List<Branch>(), pending: List<(Node, Size)> = [(root, join_counts.size)]
   while pending.pop() is some((node, end)) {
     var start: Size = 0
     if node is :join(at) {
-      start = made.partition_point(joins => joins <= at)
+      start = join_counts.partition_point(made => made <= at)
       (left, right) = (tree.joins[at].left, tree.joins[at].right)
       (larger, smaller) = if rank(tree, left) > rank(tree, right) {
         (left, right)
