@@ -87,56 +87,60 @@ pub data Gap { below: F64, above: F64, group_count: Size }
 // ones group. So it only counts if there's no other gap.
 pub fn Tree.largest_gap(self) -> Gap? {
   claim match result {
-    none => every at in 1..@joins.size { @gap_below(at) <= 0.0 }
-    some(gap) => {
-      at = @size - gap.group_count
-      @is_largest_gap(at) and gap.below == @joins[at - 1].height and gap.above == @joins[at].height
+    none => @has_no_gap()
+    some(gap) => any at in 1..@joins.size {
+      @is_largest_gap(at)
+        and gap.below == @joins[at - 1].height
+        and gap.above == @joins[at].height
+        and gap.group_count == @size - at
     }
   }
 
-  var largest: Gap? = none, widest = 0.0
-  for at in reverse 1..@joins.size {
-    invariant every i in max(at, 1)..@joins.size { @gap_below(i) <= widest }
-    invariant match largest {
-      none => widest == 0.0
-      some(gap) => {
-        best = @size - gap.group_count
-        max(at, 1) <= best < @joins.size
-          and widest > 0.0
-          and widest == @gap_below(best)
-          and gap.below == @joins[best - 1].height
-          and gap.above == @joins[best].height
-          and (gap.below > 0.0 or every i in best + 1..@joins.size { @gap_below(i) <= 0.0 })
-          and every i in best + 1..@joins.size { @gap_below(i) < widest }
-      }
-    }
-
-    below = @joins[at - 1].height
-    above = @joins[at].height
-
-    // The step up from 0 is the lowest, so any other gap has been found by then.
-    if below == 0.0 and largest is not none { break }
-    if above - below > widest {
-      widest = above - below
-      largest = Gap { below, above, group_count: @size - at }
-    }
-  }
-
-  largest
+  at = try @find_largest_gap()
+  Gap { below: @joins[at - 1].height, above: @joins[at].height, group_count: @size - at }
 }
 
 // Returns the groups as they are in the largest gap. If there's no gap, nothing sets any items
 // apart, so they're all one group.
 pub fn Tree.cut_at_largest_gap(self) -> Groups {
   claim @is_cut(result)
-  claim if every at in 1..@joins.size { @gap_below(at) <= 0.0 } {
+  claim if @has_no_gap() {
     result.count == min(@size, 1)
   } else {
     @is_largest_gap(@size - result.count)
   }
 
-  @groups_after(if @largest_gap() is some(gap) { @size - gap.group_count } else { @joins.size })
+  @groups_after(@find_largest_gap() else @joins.size)
 }
+
+// Returns the position of the join just above the largest gap, which is the number below it.
+fn Tree.find_largest_gap(self) -> Size? {
+  claim if result is some(at) { @is_largest_gap(at) } else { @has_no_gap() }
+
+  first_above_zero = @made_by_height(0.0)
+  if @find_widest_gap_above(first_above_zero) is some(at) { return at }
+
+  // The step up from a join at 0 is the last resort.
+  if 0 < first_above_zero < @joins.size { first_above_zero } else { none }
+}
+
+// Finds the widest gap above the join at `lowest`, or the highest of several that tie. Returns the
+// position of the join just above that gap.
+fn Tree.find_widest_gap_above(self, lowest: Size) -> Size? {
+  claim @is_widest_gap(result, lowest + 1)
+
+  var widest: Size? = none
+  for at in reverse lowest + 1..@joins.size {
+    invariant @is_widest_gap(widest, max(at, lowest + 1))
+
+    to_beat = if widest is some(best) { @width_below(best) } else { 0.0 }
+    if @width_below(at) > to_beat { widest = at }
+  }
+
+  widest
+}
+
+fn Tree.width_below(self, at: Size) -> F64 { @joins[at].height - @joins[at - 1].height }
 
 // Returns the groups that the first `made` joins make.
 fn Tree.groups_after(self, made: Size) -> Groups {
@@ -235,6 +239,10 @@ pub spec fn Tree.gap_below(self, at: Int) -> F64 {
   if 1 <= at < @joins.size { @joins[at].height - @joins[at - 1].height } else { 0.0 }
 }
 
+spec fn Tree.has_no_gap(self) -> Bool {
+  every at in 1..@joins.size { @gap_below(at) <= 0.0 }
+}
+
 // There's a gap below this join. If it starts at 0, it's the only one. Otherwise, no gap that
 // starts above 0 is wider, and no higher one is as wide.
 pub spec fn Tree.is_largest_gap(self, at: Int) -> Bool {
@@ -247,4 +255,14 @@ pub spec fn Tree.is_largest_gap(self, at: Int) -> Bool {
         @joins[i - 1].height == 0.0 or @gap_below(i) <= @gap_below(at)
       }) and every i in at + 1..@joins.size { @gap_below(i) < @gap_below(at) }
     }
+}
+
+// Of the joins from `start` on, this one has the widest gap below it, and no higher one's is as
+// wide. It's none if they have no gap.
+spec fn Tree.is_widest_gap(self, widest: Size?, start: Int) -> Bool {
+  at = widest else return every i in start..@joins.size { @gap_below(i) <= 0.0 }
+  start <= at < @joins.size
+    and @gap_below(at) > 0.0
+    and (every i in start..at { @gap_below(i) <= @gap_below(at) })
+    and every i in at + 1..@joins.size { @gap_below(i) < @gap_below(at) }
 }
