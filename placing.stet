@@ -2,6 +2,16 @@
 //
 // A finer cut may only split the groups of a coarser one. So a stray can't just take the nearest of
 // all groups. Each time that its group splits in two, it goes with the nearer half.
+//
+// The code uses three words for that.
+// - A stray's adopter is the branch that its own is joined to when it first reaches the least size.
+//   That's where it starts to choose between halves.
+// - Its host is the item that it ends up with, by going with the nearer half from its adopter all
+//   the way down. A half below the least size is passed over if the other isn't. Whatever the
+//   count, the stray joins its host's group.
+// - A branch's offer has the host that the stray would end up with in that branch, and how near the
+//   branch is. Offers are worked out from the leaves up, and each join keeps the host of the half
+//   that the stray would go with. So the adopter's offer has the stray's host.
 
 part of mergetrees
 
@@ -42,7 +52,7 @@ pub fn Tree.cut_into_placing_strays<T: Any, E>(
 
   claim if succeeds {
     @cut_into_with_strays(count, least_size) returns before and any hosts: List<Size> {
-      @are_hosts(hosts, before, items, distance) and result.follow(hosts, before)
+      @are_hosts(hosts, before, items, distance) and result.are_with_hosts(hosts, before)
     }
   }
 
@@ -60,7 +70,7 @@ fn GroupsWithStrays.grown_by(self, hosts: [Size]) -> Groups {
   proved require hosts.size == @labels.size
   proved require every item, label in @labels { label is none or hosts[item] == item }
 
-  claim result.are_grown_from(self) and result.follow(hosts, self)
+  claim result.are_grown_from(self) and result.are_with_hosts(hosts, self)
 
   var keys = List<Size>()
   for item, host in hosts {
@@ -109,8 +119,8 @@ fn Tree.hosts<T: Any, E>(
   hosts
 }
 
-// Returns the item whose group this stray joins. It's the same for every count, and is with the
-// stray in every cut that doesn't set the stray aside, which is why the cuts nest.
+// Returns this stray's host. It's the same for every count, and is with the stray in every cut that
+// doesn't set the stray aside, which is why the cuts nest.
 fn Tree.host_of<T: Any, E>(
   self,
   stray: Size,
@@ -177,11 +187,11 @@ fn Tree.adopter_of(self, stray: Size, least_size: Int) -> Node {
   panic("a cut that has strays to place has a group too")
 }
 
-// A branch, as one stray sees it. `host` is the item that the stray would follow in this branch,
-// and `total` is the sum of its distances to the branch's items.
+// A branch, as one stray sees it. `total` is the sum of the stray's distances to its items.
 data Offer { host: Size, total: Amount, size: Size, first_item: Size }
 
-// A branch below the least size is never a group, so a stray only has a choice if neither is.
+// Returns the offer of the join of two halves. A half below the least size is never a group, so a
+// stray only has a choice if neither is.
 fn Offer.joined(self, other: Offer, least_size: Int) -> Offer {
   has_choice = min(@size, other.size) >= least_size
   is_taken = if has_choice { @is_nearer(other) } else { @size >= least_size }
@@ -216,7 +226,7 @@ pub spec fn Groups.are_grown_from(self, cut: GroupsWithStrays) -> Bool {
 }
 
 // Whether each item is in the same group as its host, and no host is one of that cut's strays.
-internal spec fn Groups.follow(self, hosts: [Size], cut: GroupsWithStrays) -> Bool {
+internal spec fn Groups.are_with_hosts(self, hosts: [Size], cut: GroupsWithStrays) -> Bool {
   hosts.size == @labels.size and hosts.size == cut.labels.size and every item, host in hosts {
     host < hosts.size and cut.labels[host] is not none and @labels[item] == @labels[host]
   }
