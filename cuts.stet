@@ -159,7 +159,7 @@ fn Tree.groups_after(self, made: Size) -> Groups {
   for at in reverse 0..made {
     invariant every node: Node {
       if is_node(node, @size, made) and not is_joined(node, @joins, at) {
-        tops[place(@size, node)] == place(@size, @top(node, made))
+        tops[spec_slot_of(@size, node)] == spec_slot_of(@size, @top(node, made))
       }
     }
 
@@ -171,7 +171,7 @@ fn Tree.groups_after(self, made: Size) -> Groups {
   }
 
   prove every item in 0..@size {
-    tops[item] == place(@size, @top(:leaf(item), made))
+    tops[item] == spec_slot_of(@size, @top(:leaf(item), made))
       and is_node(@top(:leaf(item), made), @size, made)
   } by {
     top_is_standing(self, item, made)
@@ -181,7 +181,7 @@ fn Tree.groups_after(self, made: Size) -> Groups {
   number_groups(tops[..@size])
 }
 
-// A node's place in a list that has an entry for each leaf, and then one for each join.
+// A node's index in a list that has an entry for each leaf, and then one for each join.
 fn slot_of(leaf_count: Size, node: Node) -> Int {
   match node {
     :leaf(item) => item

@@ -119,7 +119,7 @@ spec fn pending_order(tree: Tree, pending: [Node]) -> [Size] {
 }
 
 // What slot_of returns.
-spec fn place(leaf_count: Int, node: Node) -> Int {
+spec fn spec_slot_of(leaf_count: Int, node: Node) -> Int {
   match node {
     :leaf(item) => item
     :join(at) => leaf_count + at
@@ -146,8 +146,8 @@ proof fn branches_share_top(tree: Tree, at: Size, made: Int) {
   }
 }
 
-// To count a cut's groups, we count the items that come first in theirs. Each join takes that place
-// from exactly one item.
+// To count a cut's groups, we count the items that come first in theirs. Each join leaves exactly
+// one fewer of those.
 
 spec fn is_new(keys: [Size], at: Int) -> Bool {
   0 <= at < keys.size and every i in 0..at { keys[i] != keys[at] }

@@ -144,7 +144,7 @@ fn Search.shortest_order(self, tree: Tree, forks: [Fork]) -> Order fails Overflo
   }
 
   prove every at in 0..forks.size {
-    identical(@step(seams[at].0, seams[at].1), seam(tree, @distances, flips, at))
+    identical(@spec_distance(seams[at].0, seams[at].1), seam(tree, @distances, flips, at))
   } by {
     order_has_its_cost(tree, forks, self, ends, flips, seams, at)
   }
@@ -219,14 +219,14 @@ fn branch_at(tree: Tree, node: Node, start: Size) -> Branch {
 }
 
 fn Search.distance(self, a: Size, b: Size) -> F64 {
-  claim identical(result, @step(a, b))
+  claim identical(result, @spec_distance(a, b))
 
   @distances.between(@leaves[a], @leaves[b])
 }
 
 // What it costs to step between these leaves, one in each of the fork's branches.
 fn Search.seam_cost(self, fork: Fork, a: Size, b: Size) -> Distance {
-  claim identical(result, beyond(@step(a, b), fork.least))
+  claim identical(result, beyond(@spec_distance(a, b), fork.least))
 
   @distance(a, b) - fork.least
 }

@@ -112,7 +112,7 @@ spec fn Search.through(
 ) -> F64 {
   left = cell(@costs, outer_left, inner_left)
   right = cell(@costs, outer_right, inner_right)
-  between = beyond(@step(inner_left, inner_right), fork.least)
+  between = beyond(@spec_distance(inner_left, inner_right), fork.least)
   if from_left { left + between + right } else { right + between + left }
 }
 
@@ -164,7 +164,10 @@ proof fn no_seam_is_cheaper(
     prove cell(search.costs, outer_left, outer_right)
       <= search.by_way_of(added, outer_left, inner_left, inner_right, outer_right)
   } else {
-    prove identical(search.step(inner_left, inner_right), search.step(inner_right, inner_left))
+    prove identical(
+      search.spec_distance(inner_left, inner_right),
+      search.spec_distance(inner_right, inner_left),
+    )
     prove cell(search.costs, outer_right, outer_left)
       <= search.by_way_of(added, outer_right, inner_right, inner_left, outer_left)
   }
@@ -212,8 +215,11 @@ proof fn no_order_is_shorter(
     costs_are_symmetric(tree, forks, search, join.right, fork.right, right.0, right.1)
     costs_are_symmetric(tree, forks, search, node, branch, outer_left, outer_right)
     no_seam_is_cheaper(tree, forks, search, at, outer_left, inner_left, inner_right, outer_right)
-    prove identical(search.step(inner_left, inner_right), seam(tree, search.distances, flips, at))
-    between = beyond(search.step(inner_left, inner_right), fork.least)
+    prove identical(
+      search.spec_distance(inner_left, inner_right),
+      seam(tree, search.distances, flips, at),
+    )
+    between = beyond(search.spec_distance(inner_left, inner_right), fork.least)
     (left_cost, right_cost) =
       (cell(search.costs, outer_left, inner_left), cell(search.costs, outer_right, inner_right))
     left_excess = excess(tree, search.distances, flips, join.left)

@@ -36,7 +36,7 @@ spec fn Fork.separates(self, a: Int, b: Int) -> Bool {
 }
 
 // What `distance` returns, with a value for any two numbers.
-spec fn Search.step(self, a: Int, b: Int) -> F64 {
+spec fn Search.spec_distance(self, a: Int, b: Int) -> F64 {
   claim result >= 0.0
 
   @distances.at(@leaves.get(a) else 0, @leaves.get(b) else 0)
@@ -69,7 +69,10 @@ spec fn Search.are_seams(self, fork: Fork, seams: [List<F64>]) -> Bool {
   is_table(seams, fork.left.end - fork.left.start, fork.right.end - fork.right.start)
     and every a, row in seams {
       every b, seam in row {
-        identical(seam, beyond(@step(fork.left.start + a, fork.right.start + b), fork.least))
+        identical(
+          seam,
+          beyond(@spec_distance(fork.left.start + a, fork.right.start + b), fork.least),
+        )
       }
     }
 }
@@ -120,7 +123,9 @@ spec fn Search.is_update_of(self, before: Search, fork: Fork) -> Bool {
 
 // The cost of crossing the left branch, stepping over the seam and crossing the right branch.
 spec fn Search.by_way_of(self, fork: Fork, first: Int, exit: Int, entry: Int, last: Int) -> F64 {
-  cell(@costs, first, exit) + beyond(@step(exit, entry), fork.least) + cell(@costs, entry, last)
+  cell(@costs, first, exit)
+    + beyond(@spec_distance(exit, entry), fork.least)
+    + cell(@costs, entry, last)
 }
 
 // No seam gives a cheaper way from `first` to `last` than `cost`.
@@ -182,7 +187,7 @@ proof fn both_steps_are_cheapest(
   } by {
     sums_keep_order(
       to_enter[entry - fork.right.start],
-      cell(search.costs, first, exit) + beyond(search.step(exit, entry), fork.least),
+      cell(search.costs, first, exit) + beyond(search.spec_distance(exit, entry), fork.least),
       cell(search.costs, entry, last),
     )
   }

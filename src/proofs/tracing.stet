@@ -88,7 +88,10 @@ proof fn order_has_its_cost(
   spec last = ends[at].1
 
   claim runs_between(tree.order(:join(at), flips), search.leaves, first, last)
-  claim identical(search.step(seams[at].0, seams[at].1), seam(tree, search.distances, flips, at))
+  claim identical(
+    search.spec_distance(seams[at].0, seams[at].1),
+    seam(tree, search.distances, flips, at),
+  )
   claim excess(tree, search.distances, flips, :join(at)) == cell(search.costs, first, last)
 
   (join, fork) = (tree.joins[at], forks[at])
@@ -119,7 +122,7 @@ proof fn order_has_its_cost(
       and runs_between(right, search.leaves, inner_right, outer_right)
   }
 
-  between = beyond(search.step(inner_left, inner_right), fork.least)
+  between = beyond(search.spec_distance(inner_left, inner_right), fork.least)
   (left_cost, right_cost) =
     (cell(search.costs, outer_left, inner_left), cell(search.costs, outer_right, inner_right))
   left_excess = excess(tree, search.distances, flips, join.left)
