@@ -18,7 +18,7 @@ import ./src/sweep
 
 pub type Linkage = linkages.Linkage
 pub type BadDistance = distances.BadDistance
-pub type Overflow = chain.Overflow
+pub type Overflow = distances.Overflow
 
 // A leaf holds a position in the items, and a join holds a position in the tree's `joins`.
 pub type Node = leaf(Size) | join(Size)

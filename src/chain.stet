@@ -6,20 +6,13 @@
 
 part proofs/sorting, proofs/table
 
-import ./distances { Distance, Distances }
+import ./distances { Distance, Distances, Overflow }
 import ./linkage { Linkage, Side, distance_to_union }
 import ./model { Group }
 
 // A group is named by its first item. In a merge, `kept` takes in `absorbed`, which comes later.
 // `step` counts the merges that the chain found before this one.
 pub data Merge { kept: Size, absorbed: Size, height: Distance, step: Size }
-
-// A result that's worked out from the distances doesn't fit in an F64.
-pub data Overflow {}
-
-Overflow is Shown {
-  fn text(self) -> Text { "the distances are too large to combine, so scale them down" }
-}
 
 // Returns the merges that make one group of all the items, from the lowest to the highest.
 pub fn merges(take distances: Distances, linkage: Linkage) -> List<Merge> fails Overflow {

@@ -11,6 +11,13 @@ BadDistance is Shown {
   }
 }
 
+// A result that's worked out from the distances doesn't fit in an F64.
+pub data Overflow {}
+
+Overflow is Shown {
+  fn text(self) -> Text { "the distances are too large to combine, so scale them down" }
+}
+
 pub type Distance = F64 where it >= 0.0 and it.is_finite()
 
 // Half of a symmetric table. Row i has the distances from i to each position after it.

@@ -19,8 +19,7 @@ part proofs/cheapest, proofs/costs, proofs/layout, proofs/tracing
 
 import math { ExactSum }
 import ../mergetrees { Node, Tree }
-import ./chain { Overflow }
-import ./distances { Distance, Distances }
+import ./distances { Distance, Distances, Overflow }
 
 // This many rows of costs are worked out together, so that each row that they read is only fetched
 // from memory once. It doesn't change the result.
