@@ -38,14 +38,8 @@ Building and ordering:
 Cutting:
 - A count that falls among joins of one height makes those that come first in `joins`.
 - A height below every join, even a negative one, gives each item its own group.
-- Cuts have no tolerance, so a height's last digit can decide one. By average linkage, 10, 19, 13,
-  0, 8, 5 and 6 last join at 12.000000000000002, and a cut at 12 gives two groups. An equilateral
-  triangle's sides differ by rounding, so its largest gap can split off a corner, even if one is
-  listed twice.
 - The step from zero up to the first join isn't a gap. So the largest gap never puts every item in a
   group of its own, and two items are one group, however far apart.
-- A gap's width is one height minus the other, rounded to an F64, so two that only differ by less
-  than that rounding are equally wide.
 - A least size below 1 is refused before a height or a count is looked at.
 
 Scoring, suggesting and placing:
