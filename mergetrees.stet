@@ -1,4 +1,10 @@
-// Builds a hierarchy of any items, cuts it into flat groups, and orders its leaves.
+// Builds a hierarchy of any items, cuts it into flat groups, and orders its leaves. A cut can set
+// the items of small groups aside as strays, and can be scored.
+//
+// This file builds, walks, flips and orders a tree. Its parts do the rest.
+// - cuts.stet cuts by height, count or largest gap.
+// - strays.stet sets strays aside, and placing.stet gives each one a group.
+// - scores.stet scores a cut, and suggests the cuts that score best.
 //
 // A tree doesn't keep the items. It refers to each by its position in the list that it was built
 // from.
