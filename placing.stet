@@ -7,8 +7,8 @@
 // - A stray's adopter is the branch that its own is joined to when it first reaches the least size.
 //   That's where it starts to choose between halves.
 // - Its host is the item that it ends up with, by going with the nearer half from its adopter all
-//   the way down. A half below the least size is passed over if the other isn't. Whatever the
-//   count, the stray joins its host's group.
+//   the way down. It passes over a half that's below the least size, and if both are, either will
+//   do. Whatever the count, the stray joins its host's group.
 // - A branch's offer has the host that the stray would end up with in that branch, and how near the
 //   branch is. Offers are worked out from the leaves up, and each join keeps the host of the half
 //   that the stray would go with. So the adopter's offer has the stray's host.
